@@ -1,0 +1,103 @@
+// Traces the closed walks that a maze's walls make. Each one is a tune.
+import ./grid { Side }
+import ./maze { Maze, paths_never_merge }
+
+// The panels in the order that a visitor passes them.
+pub data Circuit { panels: List<Side> }
+
+pub fn Circuit.beats(self) -> Int { @panels.size }
+
+// Each panel is part of a wall and leads to the one after it, and none comes twice.
+pub spec fn is_walk(maze: Maze, panels: [Side]) -> Bool {
+  (every panel in panels { maze.has(panel) })
+    and (every i in 1..panels.size { maze.next(panels[i - 1]) == panels[i] })
+    and every j in 0..panels.size {
+      every i in 0..j { panels[i] != panels[j] }
+    }
+}
+
+// A circuit is a walk whose last panel leads back to its first.
+pub spec fn is_circuit(maze: Maze, panels: [Side]) -> Bool {
+  panels.size > 0 and is_walk(maze, panels) and maze.next(panels[panels.size - 1]) == panels[0]
+}
+
+pub fn circuit_from(maze: Maze, start: Side) -> Circuit {
+  require maze.has(start)
+  claim is_circuit(maze, result.panels) and result.panels[0] == start
+  claim terminates
+
+  var panels: List<Side> = [start]
+  var panel = maze.next(start)
+  while panel != start {
+    invariant panels.size > 0 and panels[0] == start and is_walk(maze, panels)
+    invariant panel == maze.next(panels[panels.size - 1])
+    decreases grid.side_numbers - panels.size
+
+    prove every i in 1..panels.size { panels[i] != panel } by {
+      paths_never_merge(maze, panels[i - 1], panels[panels.size - 1])
+    }
+
+    panels.push(panel)
+    proof pigeonhole_in_range(panels, side => side.number(), 0, grid.side_numbers)
+    panel = maze.next(panel)
+  }
+
+  Circuit { panels }
+}
+
+// Each circuit begins at its first panel in reading order, so a maze is always traced the same way.
+pub fn trace_circuits(maze: Maze) -> List<Circuit> {
+  claim every circuit in result { is_circuit(maze, circuit.panels) }
+
+  // Every side of every wall belongs to exactly one circuit.
+  claim every side: Side { owners(result, side) == Int(maze.has(side)) }
+  claim terminates
+
+  var found = List<Circuit>()
+  sides = maze.sides()
+  for at, start in sides {
+    invariant every circuit in found { is_circuit(maze, circuit.panels) }
+    invariant every side: Side { owners(found, side) <= Int(maze.has(side)) }
+    invariant every side in sides[..at] { owners(found, side) > 0 }
+
+    if found.any(circuit => circuit.panels.has(start)) { continue }
+    circuit = circuit_from(maze, start)
+    prove every side in circuit.panels { owners(found, side) == 0 } by {
+      prove every other in found { not other.panels.has(side) } by {
+        never_cross(maze, circuit.panels, other.panels, 0)
+      }
+    }
+
+    found.push(circuit)
+  }
+
+  found
+}
+
+// How many of these circuits a side belongs to.
+pub spec fn owners(circuits: [Circuit], side: Side) -> Int {
+  circuits.count(circuit => circuit.panels.has(side))
+}
+
+proof fn never_leaves(maze: Maze, panels: [Side], side: Side) {
+  require is_circuit(maze, panels)
+  claim if panels.has(side) { panels.has(maze.next(side)) }
+
+  if panels.find(side) is some(at) and at + 1 < panels.size {
+    prove maze.next(side) == panels[at + 1]
+  }
+}
+
+// No walk leads out of a circuit, so another that begins outside it never enters it.
+proof fn never_cross(maze: Maze, panels: [Side], other: [Side], from: Int) {
+  require is_circuit(maze, panels), is_circuit(maze, other)
+  require not other.has(panels[0]), 0 <= from < panels.size
+  claim every i in from..panels.size { not other.has(panels[i]) }
+  decreases panels.size - from
+
+  never_leaves(maze, other, panels[from])
+  if from + 1 < panels.size {
+    never_cross(maze, panels, other, from + 1)
+    prove maze.next(panels[from]) == panels[from + 1]
+  }
+}
