@@ -1,0 +1,125 @@
+// A piece of music is a maze and the visitors who walk it. Every change to either is made here.
+import ./chime { Chime }
+import ./circuits { circuit_from }
+import ./forecast { Forecast, compare }
+import ./grid { Gap, Side }
+import ./maze { Maze, Wall }
+import ./visitors { is_nearest, nearest_side }
+
+// More than this would drown each other out.
+pub const max_visitors = 12
+
+pub type Edit =
+  | build(gaps: List<Gap>)
+  | remove(gap: Gap)
+  | move_wall(from: Gap, to: Gap)
+  | hang(side: Side, chime: Chime)
+  | take_down(side: Side)
+  | move_chime(from: Side, to: Side)
+  | invite(side: Side)
+  | dismiss(side: Side)
+
+// The maze that an edit leaves. Both the preview and the edit itself come from this.
+pub fn edited(maze: Maze, change: Edit) -> Maze {
+  var after = maze
+  match change {
+    :build(gaps) => for gap in gaps {
+      if not after.walls.has(gap) { after.walls[gap] = Wall {} }
+    }
+    :remove(gap) => after.walls.swap_remove(gap)
+    :move_wall(from, to) => if not after.walls.has(to)
+        and after.walls.swap_remove(from) is some(wall) {
+      after.walls[to] = wall
+    }
+    :hang(side, chime) => after.hang(side, chime)
+    :take_down(side) => after.hang(side, none)
+    :move_chime(from, to) => if maze.has(from) and maze.has(to) {
+      after.hang(to, maze.chime_on(from))
+      after.hang(from, maze.chime_on(to))
+    }
+    :invite(_) | :dismiss(_) => {}
+  }
+
+  after
+}
+
+pub type Piece { pub readonly maze: Maze, pub readonly visitors: List<Side> }
+  // Every visitor has a hand on a wall. Only on a bare floor do they wait where they are.
+  claim (every visitor in @visitors { @maze.has(visitor) }) or is_bare(@maze)
+  claim @visitors.size <= max_visitors
+
+spec fn is_bare(maze: Maze) -> Bool {
+  every side: Side { not maze.has(side) }
+}
+
+pub fn Piece.new() -> Piece { Piece { maze: Maze {}, visitors: [] } }
+
+pub fn Piece.is_full(self) -> Bool { @visitors.size == max_visitors }
+
+pub fn Piece.apply(edit self, change: Edit) {
+  // The preview is what really happens.
+  claim preview(old @maze, change) == compare(old @maze, @maze)
+
+  // No visitor is lost. Each stays put if their wall stands, and otherwise goes to the nearest.
+  claim if change is not :invite(_) | :dismiss(_) {
+    @visitors.size == old @visitors.size and every i, was in old @visitors {
+      if @maze.has(was) or is_bare(@maze) {
+        @visitors[i] == was
+      } else {
+        is_nearest(@maze, was, @visitors[i])
+      }
+    }
+  }
+
+  maze = edited(@maze, change)
+  var visitors = @visitors.map(visitor => foothold(maze, visitor))
+  if change is :invite(side) and maze.has(side) and not @is_full() { visitors.push(side) }
+  if change is :dismiss(side) and visitors.find(side) is some(at) { _ = visitors.remove(at) }
+  self = Piece { maze, visitors }
+}
+
+fn foothold(maze: Maze, visitor: Side) -> Side {
+  if maze.has(visitor) { visitor } else { nearest_side(maze, visitor) else visitor }
+}
+
+pub fn preview(maze: Maze, change: Edit) -> Forecast { compare(maze, edited(maze, change)) }
+
+// One beat: each visitor passes on to the next panel.
+pub fn Piece.step(edit self) {
+  claim identical(@maze, old @maze) and @visitors.size == old @visitors.size
+  claim every i, was in old @visitors {
+    @visitors[i] == if @maze.has(was) { @maze.next(was) } else { was }
+  }
+
+  @visitors =
+    @visitors.map(visitor => if @maze.has(visitor) { @maze.next(visitor) } else { visitor })
+}
+
+// The same as this many steps, but an hour's worth takes no longer than a lap's.
+pub fn Piece.skip_ahead(edit self, beats: Size) {
+  @visitors = @visitors.map(visitor => further_on(@maze, visitor, beats))
+}
+
+fn further_on(maze: Maze, visitor: Side, beats: Size) -> Side {
+  if not maze.has(visitor) { return visitor }
+  lap = circuit_from(maze, visitor).panels
+  lap[beats % lap.size]
+}
+
+pub data Strike { side: Side, chime: Chime }
+
+// What sounds on this beat. Visitors who share a panel ring its chime once between them.
+pub fn Piece.strikes(self) -> List<Strike> {
+  claim every strike: Strike {
+    result.has(strike)
+      == (@visitors.has(strike.side) and @maze.chime_on(strike.side) == strike.chime)
+  }
+
+  var strikes = List<Strike>()
+  for side in @visitors {
+    strike = Strike { side, chime: @maze.chime_on(side) else continue }
+    if not strikes.has(strike) { strikes.push(strike) }
+  }
+
+  strikes
+}
