@@ -1,0 +1,9 @@
+.page { max-width: 110rem; margin: auto; background: none; padding: 1.75rem 1.25rem 0.75rem }
+
+header { display: flex; flex-wrap: wrap; align-items: center; gap: 0.5rem 1.5rem; margin-bottom: 0.75rem }
+h1 { margin: 0 auto 0 0; color: #f4d9b8; font-size: 1.5rem; font-weight: 500 }
+
+main { display: flex; justify-content: center; gap: 1.25rem }
+
+/* The maze is as large as it can be while the minotaur's words still fit below it. */
+.stage { flex: 0 1 max(30rem, (100dvh - 10.5rem) * 1010 / 710); min-width: 0 }
