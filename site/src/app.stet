@@ -1,11 +1,14 @@
 // The Minotaur's Musical Maze: visitors follow the walls, and ring the chimes that they pass.
+import widgets/tooltips
 import ./board { Board }
+import ./controls { Transport }
 import ./figures { Minotaur }
 
 view Page() {
   <div class="page dark">
     <header>
       <h1>"The Minotaur's Musical Maze"</h1>
+      <Transport/>
     </header>
     <main>
       <div class="stage">
@@ -13,5 +16,6 @@ view Page() {
         <Minotaur/>
       </div>
     </main>
+    <tooltips.Tooltips/>
   </div>
 }

@@ -1,5 +1,6 @@
 // The picture of the maze.
 import ./circuits { Circuit }
+import ./crowd { Crowd }
 import ./figures { ChimeFigure }
 import ./grid { Post }
 import ./maze { Maze }
@@ -19,6 +20,7 @@ pub view Board() {
     }
     <Walls maze={studio.maze}/>
     <Chimes maze={studio.maze}/>
+    <Crowd/>
   </svg>
 }
 

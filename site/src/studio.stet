@@ -1,6 +1,7 @@
 // The song that's being worked on.
 import ./circuits { trace_circuits }
 import ./presets { Preset }
+import ./song { Tempo }
 
 pub var song = Preset.thread.song()
 
@@ -10,3 +11,13 @@ pub live mode = @song.mode
 
 // The longest comes first.
 pub live circuits = trace_circuits(@maze).sorted_by(circuit => -circuit.beats())
+
+// How many beats have been played since the page opened.
+pub var beat: Size = 0
+
+pub fn step() {
+  @song.piece.step()
+  @beat += 1
+}
+
+pub fn set_tempo(tempo: Tempo) { @song.tempo = tempo }

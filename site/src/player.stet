@@ -1,0 +1,67 @@
+// Keeps time. A beat begins as the visitors reach a new panel, and sounds as they pass its middle.
+// That gives each note half a beat's notice, so that a busy page doesn't make it late.
+import ./grid { Side }
+import ./studio
+
+pub var is_playing = false
+
+// How far the visitors are past the middle of their panels, from -0.5 to 0.5 of a beat.
+pub var progress = 0.0
+
+var ring_time = Clock.monotonic()
+var beat_length = 1s
+
+// The ring that spreads from a chime when it's struck.
+pub data Ripple { beat: Int, side: Side, delay: Duration }
+
+pub var ripples: List<Ripple> = []
+
+// Even at the fastest tempo, a ripple has faded after this many beats.
+const ripple_beats = 6
+
+pub fn play_or_pause() {
+  @is_playing = not @is_playing
+  @ring_time = Clock.monotonic()
+  @beat_length = 1m / studio.song.tempo
+  @progress = 0.0
+}
+
+pub fn play_one_beat() {
+  if @is_playing { play_or_pause() }
+  begin_beat(0s)
+}
+
+fn begin_beat(delay: Duration) {
+  studio.step()
+  beat = studio.beat
+  @ripples.retain(ripple => ripple.beat > beat - ripple_beats)
+  for strike in studio.song.piece.strikes() {
+    @ripples.push(Ripple { beat, side: strike.side, delay })
+  }
+}
+
+// This sleeps between beats, and doesn't count frames, so the music goes on in a hidden tab.
+task keep_time {
+  run while @is_playing
+
+  loop {
+    beat_start = @ring_time + @beat_length / 2
+    await sleep(max(beat_start - Clock.monotonic(), 0s))
+
+    // After a stall the music carries on from where it was, and doesn't rush to catch up.
+    now = Clock.monotonic()
+    @beat_length = 1m / studio.song.tempo
+    @ring_time = max(beat_start + @beat_length / 2, now)
+    begin_beat(@ring_time - now)
+  }
+}
+
+task walk {
+  run while @is_playing
+
+  loop {
+    _ = await Window.next_frame()
+    since_ring = Clock.monotonic() - @ring_time
+    @progress = (F64(since_ring.ms()) / F64(@beat_length.ms())).clamp(-0.5, 0.5)
+  }
+}
