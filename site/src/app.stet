@@ -3,6 +3,9 @@ import widgets/tooltips
 import ./board { Board }
 import ./controls { Transport }
 import ./figures { Minotaur }
+import ./speaker { Speaker, WebAudio }
+
+with Speaker = WebAudio {}
 
 view Page() {
   <div class="page dark">

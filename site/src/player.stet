@@ -1,6 +1,9 @@
 // Keeps time. A beat begins as the visitors reach a new panel, and sounds as they pass its middle.
 // That gives each note half a beat's notice, so that a busy page doesn't make it late.
+import ./chime { Chime }
 import ./grid { Side }
+import ./shapes { side_point }
+import ./speaker { Note, Speaker }
 import ./studio
 
 pub var is_playing = false
@@ -20,6 +23,7 @@ pub var ripples: List<Ripple> = []
 const ripple_beats = 6
 
 pub fn play_or_pause() {
+  Speaker.switch_on()
   @is_playing = not @is_playing
   @ring_time = Clock.monotonic()
   @beat_length = 1m / studio.song.tempo
@@ -28,6 +32,7 @@ pub fn play_or_pause() {
 
 pub fn play_one_beat() {
   if @is_playing { play_or_pause() }
+  Speaker.switch_on()
   begin_beat(0s)
 }
 
@@ -36,8 +41,18 @@ fn begin_beat(delay: Duration) {
   beat = studio.beat
   @ripples.retain(ripple => ripple.beat > beat - ripple_beats)
   for strike in studio.song.piece.strikes() {
+    Speaker.play(note_of(strike.chime, pan_of(strike.side)), delay)
     @ripples.push(Ripple { beat, side: strike.side, delay })
   }
+}
+
+fn note_of(chime: Chime, pan: F64) -> Note {
+  Note { material: chime.material, frequency: chime.frequency(studio.mode), pan }
+}
+
+// A chime is heard from where it hangs, though never in one ear alone.
+fn pan_of(side: Side) -> F64 {
+  (side_point(side).x + shapes.margin) / shapes.picture_width - 0.5
 }
 
 // This sleeps between beats, and doesn't count frames, so the music goes on in a hidden tab.

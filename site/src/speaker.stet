@@ -1,0 +1,115 @@
+// Synthesizes the chimes with Web Audio. It's behind a port, so that tests can hear what's played.
+import browser
+import random
+import ./chime { Material }
+import ./voices { Partial, Voice, voice_of }
+
+// `pan` runs from -1 on the left to 1 on the right.
+pub data Note { material: Material, frequency: F64, pan: F64 }
+
+pub port Speaker {
+  // A browser allows sound only after a click or a key press, so call this from one.
+  switch_on()
+  play(note: Note, delay: Duration)
+}
+
+pub data WebAudio {}
+
+pub WebAudio is Speaker {
+  fn switch_on(self) { open_output() }
+  fn play(self, note: Note, delay: Duration) { sound(note, delay) }
+}
+
+data Output { context: AudioContext, hall: GainNode }
+
+var output: Output? = none
+
+// The moment, by the page's clock, when the audio's clock was at zero.
+var audio_origin = Clock.monotonic()
+
+fn open_output() {
+  if @output is some(output) {
+    if output.context.state != :running { wake(output.context) }
+  } else if window.supports("AudioContext") {
+    context = AudioContext()
+    @output = Output { context, hall: build_hall(context) }
+  }
+}
+
+fn sound(note: Note, delay: Duration) {
+  Output { context, hall } = @output else return
+  start = audio_time(context, delay)
+  panner = StereoPannerNode(context, pan: note.pan)
+  panner.connect(hall)
+  voice = voice_of(note.material)
+  for partial in voice.partials {
+    sine_wave(context, note.frequency, voice, partial, start).connect(panner)
+  }
+}
+
+// The audio's clock moves in jumps, which would make the rhythm uneven. So notes are timed by the
+// page's clock, and the two are only lined up again once they've drifted apart.
+fn audio_time(context: AudioContext, delay: Duration) -> F64 {
+  now = Clock.monotonic()
+  origin = now - Duration.from_ms((context.current_time * 1000.0).to_int() else panic("no time"))
+  if (origin - @audio_origin).ms().abs() > 30 { @audio_origin = origin }
+  max(F64((now + delay - @audio_origin).ms()) / 1000.0, context.current_time + 0.01)
+}
+
+action wake(context: AudioContext) {
+  overlap if running
+
+  await context.resume()
+}
+
+fn sine_wave(
+  context: AudioContext,
+  pitch: F64,
+  voice: Voice,
+  partial: Partial,
+  start: F64,
+) -> GainNode {
+  frequency = pitch * partial.ratio
+  wave = OscillatorNode(context)
+  wave.frequency.set_value_at_time(frequency * voice.bend, start)
+  wave.frequency.exponential_ramp_to_value_at_time(frequency, start + 0.05)
+
+  envelope = GainNode(context, gain: 0)
+  envelope.gain.set_value_at_time(0, start)
+  envelope.gain.linear_ramp_to_value_at_time(partial.volume, start + voice.attack)
+  envelope.gain.exponential_ramp_to_value_at_time(0.0003, start + partial.seconds)
+
+  wave.connect(envelope)
+  wave.start(start)
+  wave.stop(start + partial.seconds)
+  envelope
+}
+
+// Everything is played into a stone hall, and then through a limiter for when many chimes ring at
+// once.
+fn build_hall(context: AudioContext) -> GainNode {
+  hall = GainNode(context, gain: 0.6)
+  echo = ConvolverNode(context, buffer: fading_noise(context.sample_rate))
+  echo_volume = GainNode(context, gain: 0.35)
+  limiter = DynamicsCompressorNode(context, threshold: -10, knee: 6, ratio: 20, attack: 0.002)
+  hall.connect(limiter)
+  hall.connect(echo)
+  echo.connect(echo_volume)
+  echo_volume.connect(limiter)
+  limiter.connect(context.destination)
+  hall
+}
+
+// About two seconds of this is how a hall answers a clap.
+fn fading_noise(sample_rate: F64) -> AudioBuffer {
+  length = 100_000
+  buffer = AudioBuffer(length: length, number_of_channels: 2, sample_rate: sample_rate)
+  var rng = random.new(1)
+  for channel in 0..2 {
+    samples =
+      List.filled_by(length, i => F32((rng.float() - 0.5) * (1.0 - F64(i) / F64(length)).pow(3.0)))
+    buffer.copy_to_channel(samples, channel)
+  }
+
+  buffer
+}

@@ -1,0 +1,49 @@
+import test_tabs { open_tab, wait }
+
+type Silence {}
+
+Silence is Speaker {
+  fn switch_on(self) {}
+  fn play(self, _note: Note, _delay: Duration) {}
+}
+
+fn heard(material: Material) -> List<Text> {
+  notes = Speaker.play.calls.map(call => call.args.note)
+  notes.filter(note => note.material == material).map(note => note.frequency.to_fixed(0))
+}
+
+test "the page plays what the visitors pass, in order" with test_tabs, Speaker = Silence {} {
+  tab = open_tab("/")
+  wait(2s)
+  expect Speaker.play.calls.is_empty()
+
+  // That's 25 beats, which is once round the gongs and one panel more.
+  tab.click("Play")
+  wait(7500ms)
+  tab.click("Pause")
+  wait(5s)
+  expect heard(:gong) == ["131", "117", "104", "117", "87", "131"]
+  expect heard(:glass) == ["1568", "1047", "784", "1568"]
+}
+
+test "each note is sent half a beat ahead, from its side of the maze"
+    with test_tabs, Speaker = Silence {} {
+  tab = open_tab("/")
+  tab.click("Play")
+  wait(300ms)
+  expect Speaker.play.calls.size == 5
+  for call in Speaker.play.calls {
+    expect 140ms <= call.args.delay <= 150ms
+    if call.args.note.material == :gong { expect call.args.note.pan < 0.0 }
+    if call.args.note.material == :drum { expect call.args.note.pan > 0.0 }
+  }
+}
+
+test "a real browser accepts every material's sound" with test_tabs {
+  tab = open_tab("/")
+  tab.click("Play")
+  wait(1s)
+  tab.click("Pause")
+  tab.click("Play one beat")
+  expect tab.is_visible("Play")
+}
