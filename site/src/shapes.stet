@@ -41,6 +41,24 @@ pub fn side_point(side: Side) -> Point {
   gap_point(side.gap) + direction(bearing(side.heading().left())) * lane
 }
 
+pub fn is_in_picture(point: Point) -> Bool {
+  0.0 <= point.x + margin <= picture_width and 0.0 <= point.y + margin <= picture_height
+}
+
+pub fn post_near(point: Point) -> Post {
+  Post {
+    x: (point.x / panel_length).round().to_int_clamped(0, grid.columns),
+    y: (point.y / panel_length).round().to_int_clamped(0, grid.rows),
+  }
+}
+
+// The closest side to a point, whether or not its wall stands.
+pub fn side_near(point: Point) -> Side {
+  gap = grid.all_gaps.min_by(other => gap_point(other).distance_to(point)) else panic("no gaps")
+  middle = gap_point(gap)
+  Side { gap, is_front: if gap.is_upright { point.x > middle.x } else { point.y < middle.y } }
+}
+
 pub data Pose { at: Point, degrees: F64 }
 
 pub fn side_pose(side: Side) -> Pose {

@@ -34,3 +34,7 @@ test "longer circuits are further along the rainbow, which never wraps round" {
   for beats in 2..100 by 2 { expect hue(beats) < hue(beats + 2) }
   expect hue(138) < 360
 }
+
+test "pointing at a chime finds its side" (side: Side) {
+  expect side_near(side_point(side)) == side
+}

@@ -1,0 +1,107 @@
+// The minotaur's hand: what it's over, what it holds, and the edit that letting go would make. The
+// preview and the release both ask `intent`, so they can't mean different things.
+import ./chime { Chime }
+import ./grid { Gap, Heading, Post, Side }
+import ./piece { Edit, Piece }
+import ./shapes { Point, is_in_picture, post_near, side_near }
+
+pub type Tool = walls | chimes | visitors
+
+type Grip =
+  | open
+  | pressing(at: Point)
+  // `tip` is the post that the run of new walls has reached.
+  | laying(gaps: List<Gap>, tip: Post)
+  | carrying(from: Side)
+
+pub type Hand { pub readonly tool: Tool, pub readonly over: Side? = none, grip: Grip = :open }
+
+pub fn Hand.new(tool: Tool, over: Side? = none) -> Hand { Hand { tool, over } }
+
+pub fn Hand.is_open(self) -> Bool { @grip is :open }
+
+// A press that strays less than this is still a click.
+const drag_threshold = 20.0
+
+pub fn Hand.press(edit self, at: Point) {
+  @over = side_near(at)
+  @grip = :pressing(at)
+}
+
+pub fn Hand.move_to(edit self, point: Point, piece: Piece) {
+  if @grip is :pressing(start) {
+    if point.distance_to(start) < drag_threshold { return }
+    @grip = @drag_from(start, piece)
+  }
+
+  @over = if is_in_picture(point) { side_near(point) } else { none }
+  if @grip is :laying(gaps, tip) { @grip = lay(gaps, tip, post_near(point)) }
+}
+
+fn Hand.drag_from(self, start: Point, piece: Piece) -> Grip {
+  side = side_near(start)
+  if @can_carry(side, piece) { return :carrying(side) }
+  if @tool == :walls { :laying([side.gap], post_near(start)) } else { :open }
+}
+
+fn Hand.can_carry(self, side: Side, piece: Piece) -> Bool {
+  match @tool {
+    :walls => piece.maze.has(side)
+    :chimes => piece.maze.chime_on(side) is not none
+    :visitors => false
+  }
+}
+
+// The run follows the grid from post to post, however fast the pointer moves. Going back over its
+// last wall takes that one up again.
+fn lay(take gaps: List<Gap>, from: Post, to: Post) -> Grip {
+  var tip = from
+  while tip != to {
+    side = tip.leaving(toward(tip, to)) else panic("a post is off the floor")
+    if not gaps.has(side.gap) {
+      gaps.push(side.gap)
+    } else if gaps.size > 1 and gaps.last() == side.gap {
+      _ = gaps.pop()
+    }
+
+    tip = side.end()
+  }
+
+  :laying(gaps, tip)
+}
+
+fn toward(from: Post, to: Post) -> Heading {
+  (across, down) = (to.x - from.x, to.y - from.y)
+  if across.abs() >= down.abs() {
+    return if across > 0 { :east } else { :west }
+  }
+
+  if down > 0 { :south } else { :north }
+}
+
+pub fn Hand.intent(self, piece: Piece, chime: Chime) -> Edit? {
+  side = try @over
+  match @tool {
+    :walls => @wall_intent(side.gap, piece.maze.has(side))
+    _ if not piece.maze.has(side) => none
+    :chimes => @chime_intent(side, piece.maze.chime_on(side), chime)
+    :visitors if piece.visitors.has(side) => :dismiss(side)
+    :visitors => if piece.is_full() { none } else { :invite(side) }
+  }
+}
+
+fn Hand.wall_intent(self, gap: Gap, has_wall: Bool) -> Edit? {
+  match @grip {
+    :laying(gaps, _) => :build(gaps)
+    :carrying(from) => if has_wall { none } else { :move_wall(from.gap, gap) }
+    :open | :pressing(_) => if has_wall { :remove(gap) } else { :build([gap]) }
+  }
+}
+
+fn Hand.chime_intent(self, side: Side, hanging: Chime?, chosen: Chime) -> Edit? {
+  if @grip is :carrying(from) {
+    return if from == side { none } else { :move_chime(from, side) }
+  }
+
+  if hanging == chosen { :take_down(side) } else { :hang(side, chosen) }
+}
