@@ -10,7 +10,8 @@
   --font-heading: "Iowan Old Style", Palatino, "Palatino Linotype", Georgia, serif;
 }
 
-body { background: var(--night) url(/meander.svg) repeat-x top / auto 18px }
+body { min-height: 100dvh; background: var(--night) url(/meander.svg) repeat-x top / auto 18px }
 
 /* An element that sets --hue to a circuit's gets that circuit's color. */
-.tinted { --tune: oklch(0.76 0.16 var(--hue)) }
+.tinted { --tune: oklch(0.68 0.17 var(--hue)) }
+.tinted.pale { --tune: oklch(0.88 0.1 var(--hue)) }

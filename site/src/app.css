@@ -7,3 +7,6 @@ main { display: flex; justify-content: center; gap: 1.25rem }
 
 /* The maze is as large as it can be while the minotaur's words still fit below it. */
 .stage { flex: 0 1 max(30rem, (100dvh - 10.5rem) * 1010 / 710); min-width: 0 }
+
+.host { display: flex; align-items: center; gap: 0.75rem; min-height: 4.25rem; margin-top: 0.5rem }
+.speech { margin: 0; color: #f4e6d2; font-size: 1.05rem; line-height: 1.35 }

@@ -2,13 +2,14 @@
 import widgets/tooltips
 import ./board { Board }
 import ./controls { Transport }
+import ./editor
 import ./figures { Minotaur }
 import ./speaker { Speaker, WebAudio }
 
 with Speaker = WebAudio {}
 
 view Page() {
-  <div class="page dark">
+  <div class="page dark" on.keydown.escape={editor.let_go()}>
     <header>
       <h1>"The Minotaur's Musical Maze"</h1>
       <Transport/>
@@ -16,7 +17,10 @@ view Page() {
     <main>
       <div class="stage">
         <Board/>
-        <Minotaur/>
+        <div class="host">
+          <Minotaur/>
+          <p class="speech">{editor.speech}</p>
+        </div>
       </div>
     </main>
     <tooltips.Tooltips/>

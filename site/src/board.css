@@ -1,10 +1,17 @@
-#maze { display: block; width: 100%; border-radius: 14px; background: var(--floor); user-select: none }
+#maze { display: block; width: 100%; border-radius: 14px; background: var(--floor); user-select: none; touch-action: none }
+#maze.ready { cursor: pointer }
+
+/* Shapes come and go under the pointer, so only the picture as a whole takes its events. */
+#maze :global(*) { pointer-events: none }
+
 path { fill: none; stroke-linecap: round; stroke-linejoin: round }
 
 .joints { stroke: #ffe2c012; stroke-width: 2 }
 .post { fill: #6b4c3b }
 
 .thread { stroke: var(--tune) }
+.thread.aside { opacity: 0.45 }
+.thread.going { opacity: 0.15 }
 .glow { stroke-width: 16; opacity: 0.14 }
 .line { stroke-width: 4.5 }
 .silent .glow { opacity: 0 }
@@ -13,3 +20,4 @@ path { fill: none; stroke-linecap: round; stroke-linejoin: round }
 .wall { stroke: var(--clay); stroke-width: 14 }
 .wall-shadows { stroke: #5e2a13; stroke-width: 14; translate: 0 4px }
 .pegs { stroke: #5e2a13; stroke-width: 6 }
+.wall.going { stroke: #fff3d6; stroke-linecap: butt; stroke-dasharray: 3 8; opacity: 0.7 }

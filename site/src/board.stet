@@ -1,10 +1,12 @@
 // The picture of the maze.
 import ./circuits { Circuit }
 import ./crowd { Crowd }
+import ./editor
 import ./figures { ChimeFigure }
 import ./grid { Post }
 import ./maze { Maze }
-import ./shapes { circuit_path, hue, margin, post_point, side_point, wall_path }
+import ./preview
+import ./shapes { circuit_path, hue, is_pale, margin, post_point, side_point, wall_path }
 import ./studio
 
 pub view Board() {
@@ -13,14 +15,22 @@ pub view Board() {
     viewBox="{-margin} {-margin} {shapes.picture_width} {shapes.picture_height}"
     role="img"
     aria-label="The maze"
+    class.ready={editor.intent is not none}
+    on.pointerdown={editor.pointer_down(event)}
+    on.pointermove={editor.pointer_move(event)}
+    on.pointerup={editor.pointer_up(event)}
+    on.pointerleave={editor.pointer_gone(event)}
+    on.pointercancel={editor.pointer_gone(event)}
   >
     <Floor/>
     for circuit in studio.circuits key circuit.panels[0].number() {
       <Thread circuit={circuit}/>
     }
     <Walls maze={studio.maze}/>
+    <preview.ComingWalls/>
     <Chimes maze={studio.maze}/>
     <Crowd/>
+    <preview.Verdict/>
   </svg>
 }
 
@@ -36,18 +46,27 @@ view Floor() {
 
 view Thread(circuit: Circuit) {
   live is_silent = not studio.visitors.any(visitor => circuit.panels.has(visitor))
+  live is_going = preview.forecast.lost.has(circuit)
+  live is_aside = not preview.forecast.lost.is_empty()
   live path = circuit_path(circuit)
 
-  <g class="thread tinted" class.silent={@is_silent} style.--hue={hue(circuit.beats())}>
+  <g
+    class="thread tinted"
+    class.silent={@is_silent}
+    class.going={@is_going}
+    class.aside={@is_aside}
+    class.pale={is_pale(circuit.beats())}
+    style.--hue={hue(circuit.beats())}
+  >
     <path class="glow" d={@path}/>
     <path class="line" d={@path}/>
   </g>
 }
 
 view Walls(maze: Maze) {
-  <path class="wall-shadows" d={maze.walls.keys().map(wall_path).join(" ")}/>
+  <path class="wall-shadows" d={preview.maze.walls.keys().map(wall_path).join(" ")}/>
   for gap in maze.walls.keys() key gap.front().number() {
-    <path class="wall" d={wall_path(gap)}/>
+    <path class="wall" class.going={not preview.maze.walls.has(gap)} d={wall_path(gap)}/>
   }
 
   // A peg at each end of a wall lets the eye count panels.

@@ -1,6 +1,30 @@
 // Steps and questions that the page tests share. Points are in the picture's units, 100 to a panel.
 import test_tabs { BrowserTab, css }
 
+pub fn point(tab: BrowserTab, x: Int, y: Int) { tab.point_at(css("#maze"), F64(x), F64(y)) }
+
+pub fn press_at(tab: BrowserTab, x: Int, y: Int) {
+  point(tab, x, y)
+  tab.pointer_down()
+}
+
+pub fn click_at(tab: BrowserTab, x: Int, y: Int) {
+  press_at(tab, x, y)
+  tab.pointer_up()
+}
+
+pub fn said(tab: BrowserTab) -> Text { tab.texts(css(".speech"))[0] }
+
+pub fn has_wall(tab: BrowserTab, path: Str) -> Bool { tab.count(css(".wall[d='{path}']")) == 1 }
+
+pub const first_maze_walls = 65
+
+pub fn wall_count(tab: BrowserTab) -> Int { tab.count(css(".wall")) }
+
+pub fn chime_at(tab: BrowserTab, x: Int, y: Int) -> Text? {
+  tab.texts(css(".chime[transform='translate({x} {y})']")).first()
+}
+
 pub fn visitors_at(tab: BrowserTab, x: Int, y: Int) -> Int {
   tab.count(css(".visitor[transform='translate({x}.0 {y}.0)']"))
 }

@@ -128,3 +128,7 @@ pub fn circuit_path(circuit: Circuit) -> Text {
 // A circuit's color depends only on its length. It runs through the rainbow, from red for the
 // shortest to magenta for the longest, and changes fastest among the lengths that are common.
 pub fn hue(beats: Int) -> Int { 15 + 385 * (beats - 2) / (beats + 18) }
+
+// Lengths are always even, and neighboring ones have nearly the same hue. So every other one is
+// pale.
+pub fn is_pale(beats: Int) -> Bool { beats % 4 == 2 }

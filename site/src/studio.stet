@@ -1,5 +1,6 @@
 // The song that's being worked on.
 import ./circuits { trace_circuits }
+import ./piece { Edit }
 import ./presets { Preset }
 import ./song { Tempo }
 
@@ -21,3 +22,5 @@ pub fn step() {
 }
 
 pub fn set_tempo(tempo: Tempo) { @song.tempo = tempo }
+
+pub fn apply(change: Edit) { @song.piece.apply(change) }

@@ -1,0 +1,84 @@
+// Connects the pointer to the minotaur's hand, and the hand to the song.
+import ./chime { Chime }
+import ./hand { Hand }
+import ./piece { Edit }
+import ./shapes { Point, margin, picture_width }
+import ./studio
+import ./words { advice, describe }
+
+pub var hand = Hand(:walls)
+pub var chosen_chime = Chime { material: :bronze, pitch: 7 }
+
+// The pointer that's down. Any other finger is ignored until it lifts.
+var pressing_pointer: Int? = none
+
+// What the last edit did. It shows until the hand moves on, since a preview there would only offer
+// to undo the edit, and would hide its result.
+var report: Text? = none
+
+pub live intent = if @report is none {
+  @hand.intent(studio.song.piece, @chosen_chime)
+} else {
+  none
+}
+
+pub live speech = match (@report, @intent) {
+  (some(report), _) => "Done. {report}"
+  (none, some(change)) => describe(change, studio.song.piece, studio.mode)
+  (none, none) => advice(@hand.tool, not studio.maze.walls.is_empty(), studio.song.piece.is_full())
+}
+
+fn point_of(event: PointerEvent) -> Point {
+  Point { x: event.x, y: event.y } * (picture_width / event.width) - Point { x: margin, y: margin }
+}
+
+fn is_second_finger(event: PointerEvent) -> Bool { (@pressing_pointer else event.id) != event.id }
+
+pub fn pointer_down(event: PointerEvent) {
+  if event.button != 0 or event.ctrl or is_second_finger(event) { return }
+  @pressing_pointer = event.id
+  @report = none
+  @hand.press(point_of(event))
+}
+
+pub fn pointer_move(event: PointerEvent) {
+  if not is_second_finger(event) { move_hand(point_of(event)) }
+}
+
+pub fn pointer_up(event: PointerEvent) {
+  if @pressing_pointer == event.id { release() }
+}
+
+pub fn pointer_gone(event: PointerEvent) {
+  if is_second_finger(event) { return }
+
+  // A finger leaves whenever it lifts, and what it did should stay there to be read.
+  if not event.touch { @report = none }
+  @pressing_pointer = none
+  @hand = Hand(@hand.tool)
+}
+
+fn move_hand(point: Point) {
+  was = @hand.over
+  @hand.move_to(point, studio.song.piece)
+  has_moved_on = if @hand.tool == :walls { was?.gap != @hand.over?.gap } else { was != @hand.over }
+  if has_moved_on { @report = none }
+}
+
+fn release() {
+  planned = @intent
+  let_go()
+  if planned is some(change) { make(change) }
+}
+
+fn make(change: Edit) {
+  @report = describe(change, studio.song.piece, studio.mode)
+  studio.apply(change)
+}
+
+// Opens the hand without changing anything.
+pub fn let_go() {
+  @hand = Hand(@hand.tool, over: @hand.over)
+  @pressing_pointer = none
+  @report = none
+}

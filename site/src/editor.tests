@@ -1,0 +1,98 @@
+import test_tabs { css, open_tab, wait }
+import ./page_helpers {
+  chime_at, click_at, first_maze_walls, has_wall, point, press_at, said, visitors_at, wall_count,
+}
+
+with test_tabs
+
+test "the split that's previewed is the one that a click makes" {
+  tab = open_tab("/")
+  point(tab, 350, 300)
+  expect said(tab) == "A wall here splits a tune of 48 beats into 44 and 6."
+  expect tab.texts(css(".verdict")) == ["Split 48 → 44 + 6"]
+  expect tab.count(css(".thread.going")) == 1 and tab.count(css(".coming-thread")) == 2
+  promised = [275, 79].map(
+    hue => (hue, tab.attribute(css(".coming-thread[style*=' {hue};'] .line"), "d") else "")
+  )
+  expect wall_count(tab) == first_maze_walls
+
+  click_at(tab, 350, 300)
+  expect said(tab) == "Done. A wall here splits a tune of 48 beats into 44 and 6."
+  expect has_wall(tab, "M300 300 L400 300")
+  expect tab.count(css(".thread")) == 8 and tab.count(css(".coming-thread")) == 0
+  for (hue, path) in promised {
+    expect tab.count(css(".thread[style*=' {hue};'] .line[d='{path}']")) == 1
+  }
+}
+
+test "a wall between two groups joins their tunes, and the preview goes with the pointer" {
+  tab = open_tab("/")
+  point(tab, 450, 0)
+  expect said(tab) == "A wall here joins tunes of 24 and 20 beats into 46."
+  expect tab.attribute(css(".coming-wall"), "d") == "M400 0 L500 0"
+  tab.hover("Play")
+  expect tab.count(css(".coming-wall")) == 0 and said(tab).starts_with("Point at a gap")
+}
+
+test "a visitor whose wall is removed steps to the nearest one" {
+  tab = open_tab("/")
+  expect visitors_at(tab, 675, 350) == 1
+  click_at(tab, 700, 350)
+  expect said(tab)
+    == "Done. Removing this wall joins tunes of 6 and 6 beats into 10. 1 visitor moves to the nearest wall."
+  expect visitors_at(tab, 750, 325) == 1 and tab.count(css(".visitor")) == 6
+}
+
+test "a wall is dragged with its chimes, and the music doesn't miss a beat" {
+  tab = open_tab("/")
+  tab.type("Tempo", "60")
+  tab.click("Play")
+  press_at(tab, 450, 100)
+  wait(1s)
+  point(tab, 650, 300)
+  wait(1s)
+  tab.pointer_up()
+  wait(1s)
+  tab.click("Pause")
+  expect has_wall(tab, "M600 300 L700 300") and not has_wall(tab, "M400 100 L500 100")
+  expect chime_at(tab, 650, 275) == "E♭" and chime_at(tab, 650, 325) == "C"
+  expect visitors_at(tab, 250, -25) == 1
+}
+
+test "a drag changes nothing if it ends on a wall, off the floor or after Escape" {
+  tab = open_tab("/")
+  press_at(tab, 450, 100)
+  point(tab, 650, 300)
+  match each(0..3) {
+    0 => point(tab, 450, 200)
+    1 => point(tab, 450, 690)
+    else => tab.press("escape")
+  }
+
+  tab.pointer_up()
+  expect has_wall(tab, "M400 100 L500 100") and wall_count(tab) == first_maze_walls
+}
+
+test "a run of walls counts only the new ones" {
+  tab = open_tab("/")
+  press_at(tab, 640, 400)
+  point(tab, 800, 400)
+  point(tab, 800, 500)
+  tab.pointer_up()
+  expect said(tab) == "Done. A run of 2 walls joins tunes of 48, 14 and 6 beats into 72."
+  expect wall_count(tab) == first_maze_walls + 2
+}
+
+test "a finger previews while it's down, and neither a second finger nor an interruption builds" {
+  tab = open_tab("/")
+  tab.finger_down(css("#maze"), 350.0, 300.0)
+  tab.finger_down(css("#maze"), 450.0, 0.0, finger: 2)
+  tab.finger_up(finger: 2)
+  expect said(tab) == "A wall here splits a tune of 48 beats into 44 and 6."
+  tab.cancel_touch()
+  expect wall_count(tab) == first_maze_walls
+
+  tab.finger_down(css("#maze"), 350.0, 300.0)
+  tab.finger_up()
+  expect has_wall(tab, "M300 300 L400 300") and said(tab).starts_with("Done.")
+}

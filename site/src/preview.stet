@@ -1,0 +1,57 @@
+// Draws what the edit under the hand would do.
+import ./editor
+import ./forecast { Forecast }
+import ./grid { Gap }
+import ./piece { edited, preview }
+import ./shapes { circuit_path, gap_point, hue, is_pale, margin, wall_path }
+import ./studio
+
+// The maze as it would be.
+pub live maze = if editor.intent is some(change) {
+  edited(studio.maze, change)
+} else {
+  studio.maze
+}
+
+pub live forecast = match editor.intent {
+  some(change) => preview(studio.maze, change)
+  none => Forecast { lost: [], gained: [] }
+}
+
+pub view ComingWalls() {
+  for circuit in @forecast.gained key circuit.panels[0].number() {
+    path = circuit_path(circuit)
+    <g
+      class="coming-thread tinted"
+      class.pale={is_pale(circuit.beats())}
+      style.--hue={hue(circuit.beats())}
+    >
+      <path class="glow" d={path}/>
+      <path class="line" d={path}/>
+    </g>
+  }
+  for gap in @maze.walls.keys() key gap.front().number() {
+    if studio.maze.walls.has(gap) { continue }
+    <path class="coming-wall" d={wall_path(gap)}/>
+  }
+}
+
+pub view Verdict() {
+  side = editor.hand.over else return
+
+  if @forecast.lost.is_empty() and @forecast.gained.is_empty() { return }
+  <Label gap={side.gap} text={@forecast.in_short()}/>
+}
+
+// It goes above the gap where there's room, and is kept inside the picture.
+view Label(gap: Gap, text: Str) {
+  middle = gap_point(gap)
+  width = min(F64(text.char_count()) * 10.5 + 28.0, shapes.picture_width)
+  left = (middle.x - width / 2.0).clamp(-margin, shapes.picture_width - margin - width)
+  top = if middle.y < 100.0 { middle.y + 65.0 } else { middle.y - 101.0 }
+
+  <g class="verdict" transform="translate({left} {top})">
+    <rect width={width} height="36" rx="18"/>
+    <text x={width / 2.0} y="25">{text}</text>
+  </g>
+}

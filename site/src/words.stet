@@ -1,0 +1,48 @@
+// What the minotaur says.
+import ./chime { Chime, Mode }
+import ./hand { Tool }
+import ./piece { Edit, Piece, edited, max_visitors, preview }
+
+pub table advice(tool: Tool, has_walls: Bool, is_full: Bool) -> Text {
+  :walls    | false | _     => "Click between two posts to build a wall, or drag to lay a whole run."
+  :walls    | true  | _     => "Point at a gap to see what a wall there would do. Click to build or remove one, or drag one to move it."
+  _         | false | _     => "Chimes and visitors need walls. Choose Walls, and build some first."
+  :chimes   | true  | _     => "Click either side of a wall to hang a chime. Click it again to take it down, or drag it to move it."
+  :visitors | true  | false => "Click beside a wall to invite a visitor, or click a visitor to send them home."
+  :visitors | true  | true  => "My maze holds only {max_visitors} visitors. Click one to send them home."
+}
+
+// What an edit would do to this piece.
+pub fn describe(change: Edit, piece: Piece, mode: Mode) -> Text {
+  match change {
+    :build(gaps) => {
+      count = gaps.count(gap => not piece.maze.walls.has(gap))
+      wall_news(if count == 1 { "A wall here" } else { "A run of {count} walls" }, change, piece)
+    }
+    :remove(_) => wall_news("Removing this wall", change, piece)
+    :move_wall(_, _) => wall_news("Moving the wall here", change, piece)
+    :hang(side, chime) => match piece.maze.chime_on(side) {
+      some(other) => "The {name(chime, mode)} replaces the {name(other, mode)}."
+      none => "The {name(chime, mode)} goes on this panel."
+    }
+    :take_down(_) => "This chime comes down."
+    :move_chime(_, to) if piece.maze.chime_on(to) is none => "The chime moves to this panel."
+    :move_chime(_, _) => "The two chimes change places."
+    :invite(_) => "A new visitor starts here."
+    :dismiss(_) => "This visitor goes home."
+  }
+}
+
+fn wall_news(subject: Str, change: Edit, piece: Piece) -> Text {
+  news = "{subject} {preview(piece.maze, change).in_words()}."
+  after = edited(piece.maze, change)
+  displaced = piece.visitors.count(visitor => not after.has(visitor))
+  if displaced == 0 { return news }
+  if after.walls.is_empty() {
+    return "{news} {displaced.with_noun("visitor waits", "visitors wait")} for a new wall."
+  }
+
+  "{news} {displaced.with_noun("visitor moves", "visitors move")} to the nearest wall."
+}
+
+fn name(chime: Chime, mode: Mode) -> Text { "{chime.material.name} {mode.note_name(chime.pitch)}" }
