@@ -10,3 +10,8 @@ main { display: flex; justify-content: center; gap: 1.25rem }
 
 .host { display: flex; align-items: center; gap: 0.75rem; min-height: 4.25rem; margin-top: 0.5rem }
 .speech { margin: 0; color: #f4e6d2; font-size: 1.05rem; line-height: 1.35 }
+
+/* The side is as tall as the stage, and scrolls if it needs more. */
+aside { display: flex; flex: 0 0 20.5rem; flex-direction: column; gap: 0.75rem; contain: size; overflow-y: auto }
+aside :global(section) { padding: 0.75rem; border-radius: 14px; background: var(--floor) }
+aside :global(h2) { margin: 0 0 0 0.3rem; color: #f4d9b8; font-size: 1.2rem; font-weight: 500 }

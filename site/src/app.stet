@@ -5,6 +5,7 @@ import ./controls { Transport }
 import ./editor
 import ./figures { Minotaur }
 import ./speaker { Speaker, WebAudio }
+import ./tunes { Tunes }
 
 with Speaker = WebAudio {}
 
@@ -22,6 +23,9 @@ view Page() {
           <p class="speech">{editor.speech}</p>
         </div>
       </div>
+      <aside>
+        <Tunes/>
+      </aside>
     </main>
     <tooltips.Tooltips/>
   </div>

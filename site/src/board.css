@@ -10,7 +10,7 @@ path { fill: none; stroke-linecap: round; stroke-linejoin: round }
 .post { fill: #6b4c3b }
 
 .thread { stroke: var(--tune) }
-.thread.aside { opacity: 0.45 }
+.thread.aside { opacity: 0.35 }
 .thread.going { opacity: 0.15 }
 .glow { stroke-width: 16; opacity: 0.14 }
 .line { stroke-width: 4.5 }

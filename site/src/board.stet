@@ -8,6 +8,7 @@ import ./maze { Maze }
 import ./preview
 import ./shapes { circuit_path, hue, is_pale, margin, post_point, side_point, wall_path }
 import ./studio
+import ./tunes
 
 pub view Board() {
   <svg
@@ -48,6 +49,7 @@ view Thread(circuit: Circuit) {
   live is_silent = not studio.visitors.any(visitor => circuit.panels.has(visitor))
   live is_going = preview.forecast.lost.has(circuit)
   live is_aside = not preview.forecast.lost.is_empty()
+    or (tunes.pointed is some(other) and other != circuit and studio.circuits.has(other))
   live path = circuit_path(circuit)
 
   <g

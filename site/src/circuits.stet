@@ -7,6 +7,28 @@ pub data Circuit { panels: List<Side> }
 
 pub fn Circuit.beats(self) -> Int { @panels.size }
 
+// The panel that's furthest along the circuit, either way, from any of these visitors.
+pub fn Circuit.roomiest_panel(self, visitors: [Side]) -> Side {
+  taken = visitors.filter_map(visitor => @panels.find(visitor))
+  room = List.filled_by(@beats(), at => taken.map(other => @beats_between(at, other)).min() else 0)
+  @panels[room.find(room.max() else 0) else panic("a circuit has no panels")]
+}
+
+fn Circuit.beats_between(self, a: Int, b: Int) -> Int {
+  min((a - b).abs(), @beats() - (a - b).abs())
+}
+
+// How many beats pass before visitors on all of these circuits are back where they began at once.
+pub fn repeat_length(circuits: [Circuit]) -> Int {
+  var beats = 1
+  for circuit in circuits {
+    so_far = beats
+    while beats % circuit.beats() != 0 { beats += so_far }
+  }
+
+  beats
+}
+
 // Each panel is part of a wall and leads to the one after it, and none comes twice.
 pub spec fn is_walk(maze: Maze, panels: [Side]) -> Bool {
   (every panel in panels { maze.has(panel) })

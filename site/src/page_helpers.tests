@@ -28,3 +28,8 @@ pub fn chime_at(tab: BrowserTab, x: Int, y: Int) -> Text? {
 pub fn visitors_at(tab: BrowserTab, x: Int, y: Int) -> Int {
   tab.count(css(".visitor[transform='translate({x}.0 {y}.0)']"))
 }
+
+// The lengths in the list of tunes, from the top down.
+pub fn lengths(tab: BrowserTab) -> Text { tab.texts(css(".length b")).join(" ") }
+
+pub const first_maze_lengths = "48 24 20 14 12 6 6"

@@ -1,0 +1,93 @@
+// The list of tunes, with each circuit unrolled into a line of music.
+import icons { Icon }
+import ./chime { highest_pitch }
+import ./circuits { Circuit, repeat_length }
+import ./preview
+import ./shapes { hue, is_pale }
+import ./studio
+
+// The circuit whose row is under the pointer. The maze lights it up.
+pub var pointed: Circuit? = none
+
+pub view Tunes() {
+  live walked =
+    studio.circuits.filter(circuit => studio.visitors.any(side => circuit.panels.has(side)))
+
+  <section class="tunes" aria-label="Tunes">
+    <header>
+      <h2>{studio.circuits.size.with_noun("tune", "tunes")}</h2>
+      if not @walked.is_empty() {
+        <small class="muted">
+          "The walk repeats every {repeat_length(@walked).with_commas()} beats"
+        </small>
+      }
+    </header>
+    if studio.circuits.is_empty() {
+      <p class="muted">"Even one wall makes a tune, with a beat for each side."</p>
+    }
+    <ul tabindex="-1" on.pointerleave={@pointed = none}>
+      for circuit in studio.circuits key circuit.panels[0].number() {
+        <Tune circuit={circuit}/>
+      }
+    </ul>
+  </section>
+}
+
+view Tune(circuit: Circuit) {
+  live walkers = studio.visitors.filter(side => circuit.panels.has(side))
+  live beats = circuit.beats()
+
+  <li
+    class="tune tinted"
+    class.pale={is_pale(@beats)}
+    class.silent={@walkers.is_empty()}
+    class.going={preview.forecast.lost.has(circuit)}
+    style.--hue={hue(@beats)}
+    on.pointerenter={@pointed = circuit}
+  >
+    <span class="length"><b>{@beats}</b>" beats"</span>
+    <Score circuit={circuit}/>
+    <button
+      class="icon ghost small"
+      aria-label="Send a visitor home from the tune of {@beats} beats"
+      data-tip="Send a visitor home"
+      disabled={@walkers.is_empty()}
+      on.click={if @walkers.last() is some(side) { studio.apply(:dismiss(side)) }}
+    >
+      <Icon name={icons.minus}/>
+    </button>
+    <span class="walkers">{@walkers.size}</span>
+    <button
+      class="icon ghost small"
+      aria-label="Invite a visitor to the tune of {@beats} beats"
+      data-tip="Invite a visitor"
+      disabled={studio.song.piece.is_full()}
+      on.click={studio.apply(:invite(circuit.roomiest_panel(@walkers)))}
+    >
+      <Icon name={icons.user_plus}/>
+    </button>
+  </li>
+}
+
+const score_width = 144.0
+
+// Time runs to the right, and higher notes are higher up. Each bar is a visitor.
+view Score(circuit: Circuit) {
+  step = score_width / F64(circuit.beats())
+
+  <svg class="score" viewBox="0 0 {score_width} 36" aria-hidden="true">
+    for i, visitor in studio.visitors key i {
+      at = circuit.panels.find(visitor) else continue
+      <rect class="playhead" x={(F64(at) * step).to_fixed(1)} width={step} height="36"/>
+    }
+    for at, side in circuit.panels key at {
+      chime = studio.maze.chime_on(side) else continue
+      <circle
+        class="note"
+        cx={((F64(at) + 0.5) * step).to_fixed(1)}
+        cy={4 + 2 * (highest_pitch - chime.pitch)}
+        r={(step / 2.0).clamp(1.6, 3.0)}
+      />
+    }
+  </svg>
+}
