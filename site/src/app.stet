@@ -5,6 +5,7 @@ import ./controls { Transport }
 import ./editor
 import ./figures { Minotaur }
 import ./speaker { Speaker, WebAudio }
+import ./toolbox { Toolbox }
 import ./tunes { Tunes }
 
 with Speaker = WebAudio {}
@@ -24,6 +25,7 @@ view Page() {
         </div>
       </div>
       <aside>
+        <Toolbox/>
         <Tunes/>
       </aside>
     </main>

@@ -21,3 +21,6 @@ path { fill: none; stroke-linecap: round; stroke-linejoin: round }
 .wall-shadows { stroke: #5e2a13; stroke-width: 14; translate: 0 4px }
 .pegs { stroke: #5e2a13; stroke-width: 6 }
 .wall.going { stroke: #fff3d6; stroke-linecap: butt; stroke-dasharray: 3 8; opacity: 0.7 }
+
+.chime.going { opacity: 0.35 }
+.hook { fill: var(--floor); stroke: #f4d9b8; stroke-width: 2 }

@@ -29,7 +29,8 @@ pub view Board() {
     }
     <Walls maze={studio.maze}/>
     <preview.ComingWalls/>
-    <Chimes maze={studio.maze}/>
+    <Chimes maze={preview.maze}/>
+    <preview.Target/>
     <Crowd/>
     <preview.Verdict/>
   </svg>
@@ -78,11 +79,18 @@ view Walls(maze: Maze) {
   />
 }
 
+// These are drawn as the edit under the hand would leave them.
 view Chimes(maze: Maze) {
+  live shows_hooks = editor.hand.tool == :chimes
+
   for side in maze.sides() key side.number() {
-    chime = maze.chime_on(side) else continue
-    <g class="chime" transform="translate({side_point(side).coordinates()})">
-      <ChimeFigure chime={chime} mode={studio.mode}/>
-    </g>
+    place = "translate({side_point(side).coordinates()})"
+    if maze.chime_on(side) is some(chime) {
+      <g class="chime" transform={place}><ChimeFigure chime={chime} mode={studio.mode}/></g>
+    } else if studio.maze.chime_on(side) is some(chime) {
+      <g class="chime going" transform={place}><ChimeFigure chime={chime} mode={studio.mode}/></g>
+    } else if @shows_hooks {
+      <circle class="hook" transform={place} r="6"/>
+    }
   }
 }

@@ -1,7 +1,8 @@
 // Connects the pointer to the minotaur's hand, and the hand to the song.
 import ./chime { Chime }
-import ./hand { Hand }
+import ./hand { Hand, Tool }
 import ./piece { Edit }
+import ./player
 import ./shapes { Point, margin, picture_width }
 import ./studio
 import ./words { advice, describe }
@@ -26,6 +27,17 @@ pub live speech = match (@report, @intent) {
   (some(report), _) => "Done. {report}"
   (none, some(change)) => describe(change, studio.song.piece, studio.mode)
   (none, none) => advice(@hand.tool, not studio.maze.walls.is_empty(), studio.song.piece.is_full())
+}
+
+pub fn choose_tool(tool: Tool) {
+  let_go()
+  @hand = Hand(tool, over: @hand.over)
+}
+
+pub fn choose_chime(chime: Chime) {
+  choose_tool(:chimes)
+  @chosen_chime = chime
+  player.try_out(chime)
 }
 
 fn point_of(event: PointerEvent) -> Point {
@@ -74,6 +86,7 @@ fn release() {
 fn make(change: Edit) {
   @report = describe(change, studio.song.piece, studio.mode)
   studio.apply(change)
+  if change is :hang(_, chime) and not player.is_playing { player.try_out(chime) }
 }
 
 // Opens the hand without changing anything.

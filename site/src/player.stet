@@ -36,6 +36,12 @@ pub fn play_one_beat() {
   begin_beat(0s)
 }
 
+// Rings a chime by hand.
+pub fn try_out(chime: Chime) {
+  Speaker.switch_on()
+  Speaker.play(note_of(chime, 0.0), 0s)
+}
+
 fn begin_beat(delay: Duration) {
   studio.step()
   beat = studio.beat

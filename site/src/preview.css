@@ -9,6 +9,9 @@ path { fill: none; stroke-linecap: round; stroke-linejoin: round }
 
 .coming-wall { stroke: #fff3d6; stroke-width: 14 }
 
+.target { fill: none; stroke: #fff3d6; stroke-width: 2.5; stroke-dasharray: 5 5 }
+.coming-visitor { --tune: #fff3d6; opacity: 0.6 }
+
 .verdict rect { fill: #fff3d6; stroke: var(--floor); stroke-width: 3 }
 .verdict text { fill: #1c1210; font-size: 19px; font-weight: 700; text-anchor: middle }
 

@@ -1,9 +1,10 @@
 // Draws what the edit under the hand would do.
 import ./editor
+import ./figures { VisitorFigure }
 import ./forecast { Forecast }
 import ./grid { Gap }
 import ./piece { edited, preview }
-import ./shapes { circuit_path, gap_point, hue, is_pale, margin, wall_path }
+import ./shapes { circuit_path, gap_point, hue, is_pale, margin, side_pose, wall_path }
 import ./studio
 
 // The maze as it would be.
@@ -34,6 +35,20 @@ pub view ComingWalls() {
     if studio.maze.walls.has(gap) { continue }
     <path class="coming-wall" d={wall_path(gap)}/>
   }
+}
+
+// Marks the panel that a chime or a visitor would go to, or leave.
+pub view Target() {
+  side = editor.hand.over else return
+
+  if editor.hand.tool == :walls or editor.intent is none { return }
+
+  pose = side_pose(side)
+
+  <g transform="translate({pose.at.coordinates()}) rotate({pose.degrees})">
+    <circle class="target" r="25"/>
+    if editor.intent is some(:invite(_)) { <g class="coming-visitor"><VisitorFigure/></g> }
+  </g>
 }
 
 pub view Verdict() {

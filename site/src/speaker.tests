@@ -1,4 +1,5 @@
 import test_tabs { open_tab, wait }
+import ./page_helpers { click_at }
 
 type Silence {}
 
@@ -46,4 +47,16 @@ test "a real browser accepts every material's sound" with test_tabs {
   tab.click("Pause")
   tab.click("Play one beat")
   expect tab.is_visible("Play")
+}
+
+test "a chime sounds as it's chosen, hung and passed, in the tuning of the moment"
+    with test_tabs, Speaker = Silence {} {
+  tab = open_tab("/")
+  tab.click("Glass")
+  tab.click("low A♭")
+  click_at(tab, 50, -25)
+  tab.type("Tuning", "Ionian, sunny")
+  tab.click("Play one beat")
+  expect heard(:glass) == ["1047", "831", "831", "880"]
+  expect heard(:gong) == []
 }

@@ -1,4 +1,5 @@
 // The song that's being worked on.
+import ./chime { Mode }
 import ./circuits { trace_circuits }
 import ./piece { Edit }
 import ./presets { Preset }
@@ -21,6 +22,7 @@ pub fn step() {
   @beat += 1
 }
 
+pub fn set_mode(chosen: Mode) { @song.mode = chosen }
 pub fn set_tempo(tempo: Tempo) { @song.tempo = tempo }
 
 pub fn apply(change: Edit) { @song.piece.apply(change) }
