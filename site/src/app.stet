@@ -1,7 +1,7 @@
 // The Minotaur's Musical Maze: visitors follow the walls, and ring the chimes that they pass.
 import widgets/tooltips
 import ./board { Board }
-import ./controls { Transport }
+import ./controls { SongControls, Transport }
 import ./editor
 import ./figures { Minotaur }
 import ./speaker { Speaker, WebAudio }
@@ -15,6 +15,7 @@ view Page() {
     <header>
       <h1>"The Minotaur's Musical Maze"</h1>
       <Transport/>
+      <SongControls/>
     </header>
     <main>
       <div class="stage">

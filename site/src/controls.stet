@@ -1,6 +1,9 @@
 // The controls that go along the top of the page.
 import icons { Icon }
+import widgets/menus
+import ./editor
 import ./player
+import ./presets { Preset }
 import ./song { fastest_tempo, slowest_tempo }
 import ./studio
 
@@ -13,14 +16,9 @@ pub view Transport() {
         <Icon name={icons.play}/>"Play"
       }
     </button>
-    <button
-      class="icon"
-      aria-label="Play one beat"
-      data-tip="Play one beat"
-      on.click={player.play_one_beat()}
-    >
+    <IconButton label="Play one beat" on.click={player.play_one_beat()}>
       <Icon name={icons.step_forward}/>
-    </button>
+    </IconButton>
     <div class="tempo">
       <small>"{studio.song.tempo} beats a minute"</small>
       <input
@@ -34,4 +32,25 @@ pub view Transport() {
       />
     </div>
   </div>
+}
+
+pub view SongControls() {
+  <div class="group">
+    <menus.Menu>
+      view label() { "Mazes"<Icon name={icons.chevron_down}/> }
+      for preset in Preset.all {
+        <menus.MenuItem on.click={editor.open(preset.song())}>{preset.title}</menus.MenuItem>
+      }
+    </menus.Menu>
+    <IconButton label="Undo" disabled={not studio.can_undo} on.click={editor.undo()}>
+      <Icon name={icons.undo_2}/>
+    </IconButton>
+    <IconButton label="Redo" disabled={not studio.can_redo} on.click={editor.redo()}>
+      <Icon name={icons.redo_2}/>
+    </IconButton>
+  </div>
+}
+
+view IconButton(label: Str, children: view(), ...button) {
+  <button class="icon" aria-label={label} data-tip={label} ...>children()</button>
 }

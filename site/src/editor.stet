@@ -4,6 +4,7 @@ import ./hand { Hand, Tool }
 import ./piece { Edit }
 import ./player
 import ./shapes { Point, margin, picture_width }
+import ./song { Song }
 import ./studio
 import ./words { advice, describe }
 
@@ -38,6 +39,22 @@ pub fn choose_chime(chime: Chime) {
   choose_tool(:chimes)
   @chosen_chime = chime
   player.try_out(chime)
+}
+
+// These three change the maze under the hand, so it first lets go of whatever it holds.
+pub fn undo() {
+  let_go()
+  studio.undo_change()
+}
+
+pub fn redo() {
+  let_go()
+  studio.redo_change()
+}
+
+pub fn open(song: Song) {
+  let_go()
+  studio.replace_song(song)
 }
 
 fn point_of(event: PointerEvent) -> Point {

@@ -33,3 +33,8 @@ pub fn visitors_at(tab: BrowserTab, x: Int, y: Int) -> Int {
 pub fn lengths(tab: BrowserTab) -> Text { tab.texts(css(".length b")).join(" ") }
 
 pub const first_maze_lengths = "48 24 20 14 12 6 6"
+
+pub fn open_maze(tab: BrowserTab, title: Str) {
+  tab.click("Mazes")
+  tab.click(title)
+}

@@ -1,9 +1,10 @@
-// The song that's being worked on.
+// The song that's being worked on, and its history.
+import extra/undo { History }
 import ./chime { Mode }
 import ./circuits { trace_circuits }
 import ./piece { Edit }
 import ./presets { Preset }
-import ./song { Tempo }
+import ./song { Song, Tempo }
 
 pub var song = Preset.thread.song()
 
@@ -17,12 +18,60 @@ pub live circuits = trace_circuits(@maze).sorted_by(circuit => -circuit.beats())
 // How many beats have been played since the page opened.
 pub var beat: Size = 0
 
+data Snapshot { song: Song, beat: Size }
+
+var history = History<Snapshot>.new(max_steps: 200)
+
+pub live can_undo = @history.can_undo()
+pub live can_redo = @history.can_redo()
+
+// The slider sends many tempos in a row, which are undone as one.
+var is_changing_tempo = false
+
 pub fn step() {
   @song.piece.step()
   @beat += 1
 }
 
-pub fn set_mode(chosen: Mode) { @song.mode = chosen }
-pub fn set_tempo(tempo: Tempo) { @song.tempo = tempo }
+pub fn apply(change: Edit) {
+  var changed = copy @song
+  changed.piece.apply(change)
+  replace_song(changed)
+}
 
-pub fn apply(change: Edit) { @song.piece.apply(change) }
+pub fn set_mode(chosen: Mode) { replace_song(Song { ..@song, mode: chosen }) }
+
+pub fn set_tempo(tempo: Tempo) {
+  if not @is_changing_tempo { @history.record(snapshot()) }
+  adopt(Song { ..@song, tempo })
+  @is_changing_tempo = true
+}
+
+pub fn replace_song(changed: Song) {
+  if changed == @song { return }
+  @history.record(snapshot())
+  adopt(changed)
+}
+
+pub fn undo_change() {
+  var restored = snapshot()
+  if @history.undo(edit restored) { return_to(restored) }
+}
+
+pub fn redo_change() {
+  var restored = snapshot()
+  if @history.redo(edit restored) { return_to(restored) }
+}
+
+fn snapshot() -> Snapshot { Snapshot { song: @song, beat: @beat } }
+
+// The visitors go to where they'd have walked to by now, so that Undo doesn't rewind the music.
+fn return_to(take earlier: Snapshot) {
+  earlier.song.piece.skip_ahead(@beat - earlier.beat)
+  adopt(earlier.song)
+}
+
+fn adopt(changed: Song) {
+  @song = changed
+  @is_changing_tempo = false
+}

@@ -1,0 +1,53 @@
+import test_tabs { css, open_tab }
+import ./page_helpers {
+  chime_at, click_at, first_maze_lengths, lengths, open_maze, said, visitors_at,
+}
+
+with test_tabs
+
+test "Undo brings back a wall, its chime and its visitor, and doesn't rewind the music" {
+  tab = open_tab("/")
+  expect tab.is_disabled("Undo") and tab.is_disabled("Redo")
+  click_at(tab, 700, 350)
+  expect lengths(tab) == "48 24 20 14 12 10"
+  tab.click("Play one beat")
+  tab.click("Play one beat")
+
+  tab.click("Undo")
+  expect lengths(tab) == first_maze_lengths and chime_at(tab, 675, 350) == "G"
+  expect visitors_at(tab, 850, 275) == 1 and visitors_at(tab, 150, -25) == 1
+  expect tab.is_disabled("Undo")
+
+  tab.click("Redo")
+  expect lengths(tab) == "48 24 20 14 12 10" and visitors_at(tab, 150, -25) == 1
+}
+
+test "another maze brings its own tempo and tuning, and opening it can be undone" {
+  tab = open_tab("/")
+  tab.type("Tempo", "100")
+  tab.type("Tempo", "110")
+  open_maze(tab, "The bull dance")
+  expect lengths(tab) == "32 20 4 4 2 2"
+  expect tab.value("Tempo") == "320" and tab.value("Tuning") == "phrygian"
+
+  tab.click("Undo")
+  expect lengths(tab) == first_maze_lengths
+  expect tab.value("Tempo") == "110" and tab.value("Tuning") == "aeolian"
+  tab.click("Undo")
+  expect tab.value("Tempo") == "200" and tab.is_disabled("Undo")
+}
+
+test "a visitor outlasts the last wall, and goes to the next one that's built" {
+  tab = open_tab("/")
+  open_maze(tab, "A bare floor")
+  expect tab.is_visible("0 tunes") and tab.count(css(".visitor")) == 0
+  click_at(tab, 150, 300)
+  tab.click("Invite a visitor to the tune of 2 beats")
+  click_at(tab, 150, 300)
+  expect said(tab)
+    == "Done. Removing this wall ends a tune of 2 beats. 1 visitor waits for a new wall."
+  tab.click("Play one beat")
+  expect visitors_at(tab, 150, 275) == 1
+  click_at(tab, 600, 350)
+  expect visitors_at(tab, 575, 350) == 1
+}
