@@ -1,4 +1,5 @@
 // The Minotaur's Musical Maze: visitors follow the walls, and ring the chimes that they pass.
+import widgets/toasts
 import widgets/tooltips
 import ./board { Board }
 import ./controls { SongControls, Transport }
@@ -30,6 +31,7 @@ view Page() {
         <Tunes/>
       </aside>
     </main>
+    <toasts.ToastList/>
     <tooltips.Tooltips/>
   </div>
 }

@@ -4,6 +4,7 @@ import widgets/menus
 import ./editor
 import ./player
 import ./presets { Preset }
+import ./sharing { ShareDialog }
 import ./song { fastest_tempo, slowest_tempo }
 import ./studio
 
@@ -35,6 +36,8 @@ pub view Transport() {
 }
 
 pub view SongControls() {
+  var is_sharing = false
+
   <div class="group">
     <menus.Menu>
       view label() { "Mazes"<Icon name={icons.chevron_down}/> }
@@ -48,7 +51,11 @@ pub view SongControls() {
     <IconButton label="Redo" disabled={not studio.can_redo} on.click={editor.redo()}>
       <Icon name={icons.redo_2}/>
     </IconButton>
+    <IconButton label="Share" on.click={@is_sharing = true}>
+      <Icon name={icons.share_2}/>
+    </IconButton>
   </div>
+  if @is_sharing { <ShareDialog on.close={@is_sharing = false}/> }
 }
 
 view IconButton(label: Str, children: view(), ...button) {

@@ -54,6 +54,12 @@ spec fn is_bare(maze: Maze) -> Bool {
 
 pub fn Piece.new() -> Piece { Piece { maze: Maze {}, visitors: [] } }
 
+// Puts a saved piece back together, unless it has too many visitors.
+pub fn Piece.restore(maze: Maze, visitors: [Side]) -> Piece? {
+  if visitors.size > max_visitors { return none }
+  Piece { maze, visitors: visitors.map(visitor => foothold(maze, visitor)) }
+}
+
 pub fn Piece.is_full(self) -> Bool { @visitors.size == max_visitors }
 
 pub fn Piece.apply(edit self, change: Edit) {

@@ -4,9 +4,10 @@ import ./chime { Mode }
 import ./circuits { trace_circuits }
 import ./piece { Edit }
 import ./presets { Preset }
+import ./saving
 import ./song { Song, Tempo }
 
-pub var song = Preset.thread.song()
+pub var song = saving.saved_song() else Preset.thread.song()
 
 pub live maze = @song.piece.maze
 pub live visitors = @song.piece.visitors
@@ -53,6 +54,13 @@ pub fn replace_song(changed: Song) {
   adopt(changed)
 }
 
+// Someone else's song isn't saved until it's changed, so listening to it doesn't cost you your own.
+pub fn borrow_song(shared: Song) {
+  @history.record(snapshot())
+  @song = shared
+  @is_changing_tempo = false
+}
+
 pub fn undo_change() {
   var restored = snapshot()
   if @history.undo(edit restored) { return_to(restored) }
@@ -74,4 +82,5 @@ fn return_to(take earlier: Snapshot) {
 fn adopt(changed: Song) {
   @song = changed
   @is_changing_tempo = false
+  saving.save(changed)
 }

@@ -1,0 +1,29 @@
+import test_tabs { css, open_blank_tab, open_tab }
+import ./page_helpers { first_maze_lengths, lengths, open_maze }
+
+with test_tabs
+
+test "the maze is still there after a reload, and so is an Undo" {
+  tab = open_tab("/")
+  open_maze(tab, "The song of Seikilos")
+  tab.type("Tempo", "90")
+  open_maze(tab, "A bare floor")
+  tab.click("Undo")
+  tab.reload()
+  expect lengths(tab) == "48 12" and tab.value("Tempo") == "90"
+}
+
+test "a save that can't be read gives the first maze" {
+  tab = open_blank_tab()
+  tab.store(:local, "song", "moo")
+  tab.visit("/")
+  expect lengths(tab) == first_maze_lengths
+}
+
+test "a browser that can't save says so once, and the page goes on" {
+  tab = open_tab("/")
+  tab.set_storage_full(true)
+  open_maze(tab, "The bull dance")
+  open_maze(tab, "The song of Seikilos")
+  expect lengths(tab) == "48 12" and tab.count(css(".toast", showing: "can't save")) == 1
+}

@@ -1,0 +1,36 @@
+import test_tabs { open_tab }
+import ./page_helpers { first_maze_lengths, lengths, open_maze }
+
+with test_tabs
+
+fn link_to_seikilos() -> Text {
+  tab = open_tab("/", browser: "sender")
+  open_maze(tab, "The song of Seikilos")
+  tab.click("Share")
+  tab.click("Copy the link")
+  expect tab.is_visible("Copied.") and tab.copied() == tab.value("Link")
+  "/#{tab.value("Link").cut('#').1 else ""}"
+}
+
+test "a friend can listen to a shared maze without losing their own" {
+  link = link_to_seikilos()
+  tab = open_tab("/")
+  open_maze(tab, "The bull dance")
+  expect lengths(open_tab(link)) == "48 12"
+  tab.reload()
+  expect lengths(tab) == "32 20 4 4 2 2"
+}
+
+test "a change to a shared maze outlasts a reload" {
+  tab = open_tab(link_to_seikilos())
+  expect tab.value("Tempo") == "170"
+  tab.type("Tempo", "90")
+  tab.reload()
+  expect lengths(tab) == "48 12" and tab.value("Tempo") == "90"
+}
+
+test "a link that was cut short says so" {
+  tab = open_tab(link_to_seikilos().first_bytes(42))
+  expect tab.is_visible("That link doesn't hold a whole maze.")
+  expect lengths(tab) == first_maze_lengths
+}

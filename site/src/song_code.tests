@@ -1,0 +1,44 @@
+import ./helpers { level, scattered_maze }
+import ./piece { Edit }
+import ./presets { Preset }
+
+test "a song reads back as it was written" (
+  seed: u32,
+  edits: List<Edit>,
+  mode: Mode,
+  tempo: Tempo,
+) {
+  var song = Song { mode, tempo }
+  song.piece.apply(:build(scattered_maze(seed).walls.keys()))
+  for change in edits { song.piece.apply(change) }
+  expect decode(encode(song)) == song
+}
+
+test "visitors who wait on a bare floor read back too" {
+  var song = Song {}
+  song.piece.apply(:build([level(3, 3)]))
+  song.piece.apply(:invite(level(3, 3).front()))
+  song.piece.apply(:invite(level(3, 3).back()))
+  song.piece.apply(:remove(level(3, 3)))
+  expect decode(encode(song)) == song
+}
+
+// Links that people have shared depend on this. Its bytes are 1 2 0 120 1 1, 2 0 19 and 5.
+test "the format stays the same" {
+  var song = Song { mode: :dorian, tempo: 120 }
+  song.piece.apply(:build([level(1, 0)]))
+  song.piece.apply(:hang(level(1, 0).back(), Chime { material: :glass, pitch: 3 }))
+  song.piece.apply(:invite(level(1, 0).front()))
+  expect encode(song) == "AQIAeAEBAgATBQ"
+}
+
+test "a code that's cut short is refused" {
+  code = encode(Preset.thread.song())
+  for size in 0..code.size { expect decode(code.first_bytes(size)) is none }
+}
+
+test "a damaged code is refused, or gives a song that can be saved" (at: u8, byte: u8) {
+  var bytes = codec.from_base64(encode(Preset.bull.song())) else panic("it isn't base64")
+  bytes[at % bytes.size] = byte
+  if decode(codec.base64_url(bytes)) is some(song) { expect decode(encode(song)) == song }
+}
