@@ -5,6 +5,7 @@ import ./board { Board }
 import ./controls { SongControls, Transport }
 import ./editor
 import ./figures { Minotaur }
+import ./keys
 import ./speaker { Speaker, WebAudio }
 import ./toolbox { Toolbox }
 import ./tunes { Tunes }
@@ -12,7 +13,7 @@ import ./tunes { Tunes }
 with Speaker = WebAudio {}
 
 view Page() {
-  <div class="page dark" on.keydown.escape={editor.let_go()}>
+  <div class="page dark" on.keydown={keys.press_on_page(event)}>
     <header>
       <h1>"The Minotaur's Musical Maze"</h1>
       <Transport/>
@@ -23,7 +24,9 @@ view Page() {
         <Board/>
         <div class="host">
           <Minotaur/>
-          <p class="speech">{editor.speech}</p>
+          <p class="speech" aria-live={if editor.is_steering { "polite" } else { "off" }}>
+            {editor.speech}
+          </p>
         </div>
       </div>
       <aside>

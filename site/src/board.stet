@@ -4,6 +4,7 @@ import ./crowd { Crowd }
 import ./editor
 import ./figures { ChimeFigure }
 import ./grid { Post }
+import ./keys
 import ./maze { Maze }
 import ./preview
 import ./shapes { circuit_path, hue, is_pale, margin, post_point, side_point, wall_path }
@@ -14,9 +15,12 @@ pub view Board() {
   <svg
     id="maze"
     viewBox="{-margin} {-margin} {shapes.picture_width} {shapes.picture_height}"
-    role="img"
+    role="application"
+    tabindex="0"
     aria-label="The maze"
     class.ready={editor.intent is not none}
+    on.keydown={keys.press_on_maze(event)}
+    on.blur={editor.withdraw()}
     on.pointerdown={editor.pointer_down(event)}
     on.pointermove={editor.pointer_move(event)}
     on.pointerup={editor.pointer_up(event)}

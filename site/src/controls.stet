@@ -2,6 +2,7 @@
 import icons { Icon }
 import widgets/menus
 import ./editor
+import ./help { HelpDialog }
 import ./player
 import ./presets { Preset }
 import ./sharing { ShareDialog }
@@ -37,6 +38,7 @@ pub view Transport() {
 
 pub view SongControls() {
   var is_sharing = false
+  var shows_help = false
 
   <div class="group">
     <menus.Menu>
@@ -54,7 +56,11 @@ pub view SongControls() {
     <IconButton label="Share" on.click={@is_sharing = true}>
       <Icon name={icons.share_2}/>
     </IconButton>
+    <IconButton label="Help" on.click={@shows_help = true}>
+      <Icon name={icons.circle_question_mark}/>
+    </IconButton>
   </div>
+  if @shows_help { <HelpDialog on.close={@shows_help = false}/> }
   if @is_sharing { <ShareDialog on.close={@is_sharing = false}/> }
 }
 

@@ -1,6 +1,6 @@
-// Connects the pointer to the minotaur's hand, and the hand to the song.
+// Connects the pointer and the keyboard to the minotaur's hand, and the hand to the song.
 import ./chime { Chime }
-import ./hand { Hand, Tool }
+import ./hand { Hand, Steer, Tool }
 import ./piece { Edit }
 import ./player
 import ./shapes { Point, margin, picture_width }
@@ -10,6 +10,9 @@ import ./words { advice, describe }
 
 pub var hand = Hand(:walls)
 pub var chosen_chime = Chime { material: :bronze, pitch: 7 }
+
+// Whether the keyboard moved the hand last.
+pub var is_steering = false
 
 // The pointer that's down. Any other finger is ignored until it lifts.
 var pressing_pointer: Int? = none
@@ -27,6 +30,7 @@ pub live intent = if @report is none {
 pub live speech = match (@report, @intent) {
   (some(report), _) => "Done. {report}"
   (none, some(change)) => describe(change, studio.song.piece, studio.mode)
+  (none, none) if @hand.is_dragging() => "Letting go here changes nothing."
   (none, none) => advice(@hand.tool, not studio.maze.walls.is_empty(), studio.song.piece.is_full())
 }
 
@@ -88,10 +92,23 @@ pub fn pointer_gone(event: PointerEvent) {
 }
 
 fn move_hand(point: Point) {
+  @is_steering = false
   was = @hand.over
   @hand.move_to(point, studio.song.piece)
   has_moved_on = if @hand.tool == :walls { was?.gap != @hand.over?.gap } else { was != @hand.over }
   if has_moved_on { @report = none }
+}
+
+pub fn steer(how: Steer) {
+  @is_steering = true
+  @report = none
+  @hand.steer(how, studio.song.piece)
+}
+
+// The keyboard's click.
+pub fn confirm() {
+  @report = none
+  release()
 }
 
 fn release() {
@@ -104,6 +121,11 @@ fn make(change: Edit) {
   @report = describe(change, studio.song.piece, studio.mode)
   studio.apply(change)
   if change is :hang(_, chime) and not player.is_playing { player.try_out(chime) }
+}
+
+pub fn withdraw() {
+  let_go()
+  @hand = Hand(@hand.tool)
 }
 
 // Opens the hand without changing anything.

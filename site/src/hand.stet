@@ -18,7 +18,7 @@ pub type Hand { pub readonly tool: Tool, pub readonly over: Side? = none, grip: 
 
 pub fn Hand.new(tool: Tool, over: Side? = none) -> Hand { Hand { tool, over } }
 
-pub fn Hand.is_open(self) -> Bool { @grip is :open }
+pub fn Hand.is_dragging(self) -> Bool { @grip is :laying(_, _) | :carrying(_) }
 
 // A press that strays less than this is still a click.
 const drag_threshold = 20.0
@@ -77,6 +77,36 @@ fn toward(from: Post, to: Post) -> Heading {
   }
 
   if down > 0 { :south } else { :north }
+}
+
+// What the keyboard can ask of the hand.
+pub type Steer = shift(across: Int, down: Int) | turn | flip | pick_up
+
+// The first key only brings the hand to the middle of the floor.
+pub fn Hand.steer(edit self, steer: Steer, piece: Piece) {
+  side = @over else {
+    @over = gap_within_floor(grid.columns / 2, grid.rows / 2, false).front()
+    return
+  }
+
+  Gap { x, y, is_upright } = side.gap
+  match steer {
+    :shift(across, down) => @over = Side {
+      ..side,
+      gap: gap_within_floor(x + across, y + down, is_upright),
+    }
+    :turn => @over = Side { ..side, gap: gap_within_floor(x, y, not is_upright) }
+    :flip => @over = side.opposite()
+    :pick_up => if @can_carry(side, piece) { @grip = :carrying(side) }
+  }
+}
+
+fn gap_within_floor(x: Int, y: Int, is_upright: Bool) -> Gap {
+  Gap {
+    x: x.clamp(0, grid.columns - Int(not is_upright)),
+    y: y.clamp(0, grid.rows - Int(is_upright)),
+    is_upright,
+  }
 }
 
 pub fn Hand.intent(self, piece: Piece, chime: Chime) -> Edit? {

@@ -37,11 +37,13 @@ pub view ComingWalls() {
   }
 }
 
-// Marks the panel that a chime or a visitor would go to, or leave.
+// Marks the panel that a chime or a visitor would go to, or leave. It's also the keyboard's cursor.
 pub view Target() {
   side = editor.hand.over else return
 
-  if editor.hand.tool == :walls or editor.intent is none { return }
+  is_on_panel = editor.hand.tool != :walls and editor.intent is not none
+
+  if not is_on_panel and not editor.is_steering { return }
 
   pose = side_pose(side)
 

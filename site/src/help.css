@@ -1,0 +1,2 @@
+.help { --column-width: 13rem; width: min(48rem, 100vw - 2rem); max-width: none }
+h2, p { margin: 0 }

@@ -1,0 +1,56 @@
+import test_tabs { BrowserTab, css, open_tab }
+import ./page_helpers {
+  chime_at, click_at, first_maze_lengths, has_wall, lengths, point, press_at, said,
+}
+
+with test_tabs
+
+// The first arrow brings the hand to the wall from 400,300 to 500,300.
+fn press_keys(tab: BrowserTab, keys: Str) {
+  for key in keys.split(' ') { tab.press_in(css("#maze"), key) }
+}
+
+test "a wall can be previewed, built and undone by keys alone" {
+  tab = open_tab("/")
+  press_keys(tab, "left left left")
+  expect said(tab) == "A wall here splits a tune of 48 beats into 26 and 24."
+  press_keys(tab, "enter")
+  expect lengths(tab) == "26 24 24 20 14 12 6 6"
+  press_keys(tab, "ctrl+z")
+  expect lengths(tab) == first_maze_lengths
+}
+
+test "a wall can be carried by keys, and the hand stops at the edge of the floor" {
+  tab = open_tab("/")
+  press_keys(tab, "up m up")
+  expect said(tab) == "Letting go here changes nothing."
+  press_keys(tab, "up up up up enter")
+  expect has_wall(tab, "M400 0 L500 0") and not has_wall(tab, "M400 300 L500 300")
+}
+
+test "a chime can be chosen and hung by keys" {
+  tab = open_tab("/")
+  press_keys(tab, "c . up left t f enter")
+  expect chime_at(tab, 275, 350) == "D"
+}
+
+test "an Undo or a change of tool in the middle of a drag drops the wall where it was" {
+  tab = open_tab("/")
+  click_at(tab, 450, 0)
+  press_at(tab, 450, 100)
+  point(tab, 650, 300)
+  tab.press(each("ctrl+z", "c"))
+  point(tab, 450, 200)
+  tab.pointer_up()
+  tab.hover("Play")
+  expect has_wall(tab, "M400 100 L500 100") and has_wall(tab, "M400 200 L500 200")
+  expect chime_at(tab, 450, 175) is none
+}
+
+test "the help lists the shortcuts, and closes" {
+  tab = open_tab("/")
+  tab.click("Help")
+  expect tab.is_visible("A higher note")
+  tab.press("escape")
+  expect not tab.is_visible("A higher note")
+}
