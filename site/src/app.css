@@ -15,3 +15,13 @@ main { display: flex; justify-content: center; gap: 1.25rem }
 aside { display: flex; flex: 0 0 20.5rem; flex-direction: column; gap: 0.75rem; contain: size; overflow-y: auto }
 aside :global(section) { padding: 0.75rem; border-radius: 14px; background: var(--floor) }
 aside :global(h2) { margin: 0 0 0 0.3rem; color: #f4d9b8; font-size: 1.2rem; font-weight: 500 }
+
+@media (max-width: 56rem) {
+  .page { padding-inline: 0.5rem }
+  header { justify-content: space-between; column-gap: 0.75rem }
+  h1 { width: 100% }
+  main { flex-direction: column; gap: 0.5rem }
+  .stage { flex: none }
+  .speech { font-size: 0.95rem }
+  aside { flex: none; contain: none }
+}
