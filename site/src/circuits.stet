@@ -101,15 +101,6 @@ pub spec fn owners(circuits: [Circuit], side: Side) -> Int {
   circuits.count(circuit => circuit.panels.has(side))
 }
 
-proof fn never_leaves(maze: Maze, panels: [Side], side: Side) {
-  require is_circuit(maze, panels)
-  claim if panels.has(side) { panels.has(maze.next(side)) }
-
-  if panels.find(side) is some(at) and at + 1 < panels.size {
-    prove maze.next(side) == panels[at + 1]
-  }
-}
-
 // No walk leads out of a circuit, so another that begins outside it never enters it.
 proof fn never_cross(maze: Maze, panels: [Side], other: [Side], from: Int) {
   require is_circuit(maze, panels), is_circuit(maze, other)
@@ -117,9 +108,5 @@ proof fn never_cross(maze: Maze, panels: [Side], other: [Side], from: Int) {
   claim every i in from..panels.size { not other.has(panels[i]) }
   decreases panels.size - from
 
-  never_leaves(maze, other, panels[from])
-  if from + 1 < panels.size {
-    never_cross(maze, panels, other, from + 1)
-    prove maze.next(panels[from]) == panels[from + 1]
-  }
+  if from + 1 < panels.size { never_cross(maze, panels, other, from + 1) }
 }
