@@ -24,12 +24,22 @@ pub fn Maze.chime_on(self, side: Side) -> Chime? {
   if side.is_front { wall.front } else { wall.back }
 }
 
+// How many chimes like this one hang in the maze.
+pub spec fn copies(maze: Maze, chime: Chime) -> Int {
+  maze.walls.values().sum(wall => Int(wall.front == chime) + Int(wall.back == chime))
+}
+
 // Hangs a chime, or takes one down if it's given none. It does nothing where there's no wall.
 pub fn Maze.hang(edit self, side: Side, chime: Chime?) {
   claim every gap: Gap { @walls.has(gap) == (old @walls).has(gap) }
   claim if @has(side) { @chime_on(side) == chime }
   claim every other: Side {
     other == side or @chime_on(other) == (old self).chime_on(other)
+  }
+
+  claim every kind: Chime {
+    copies(self, kind) - copies(old self, kind)
+      == Int(@chime_on(side) == kind) - Int((old self).chime_on(side) == kind)
   }
 
   if edit @walls.get(side.gap) is some(wall) {

@@ -3,7 +3,7 @@ import ./chime { Chime }
 import ./circuits { circuit_from }
 import ./forecast { Forecast, compare }
 import ./grid { Gap, Side }
-import ./maze { Maze, Wall }
+import ./maze { Maze, Wall, copies }
 import ./visitors { is_nearest, nearest_side }
 
 // More than this would drown each other out.
@@ -19,8 +19,46 @@ pub type Edit =
   | invite(side: Side)
   | dismiss(side: Side)
 
+// A wall can only be moved from where one stands to where none does.
+spec fn can_move_wall(maze: Maze, from: Gap, to: Gap) -> Bool {
+  maze.walls.has(from) and not maze.walls.has(to)
+}
+
+// Whether a wall should stand in this gap after an edit.
+spec fn stands_after(maze: Maze, change: Edit, gap: Gap) -> Bool {
+  stood = maze.walls.has(gap)
+  match change {
+    :build(gaps) => stood or gaps.has(gap)
+    :remove(removed) => stood and gap != removed
+    :move_wall(from, to) if can_move_wall(maze, from, to) => gap == to or (stood and gap != from)
+    else => stood
+  }
+}
+
+// What should hang on this side after an edit.
+spec fn hangs_after(maze: Maze, change: Edit, side: Side) -> Chime? {
+  if not stands_after(maze, change, side.gap) { return none }
+  match change {
+    :move_wall(from, to) if side.gap == to and can_move_wall(maze, from, to) =>
+      maze.chime_on(Side { ..side, gap: from })
+    :hang(hook, chime) if side == hook => chime
+    :take_down(hook) if side == hook => none
+    :move_chime(from, to) if side == to and maze.has(from) => maze.chime_on(from)
+    :move_chime(from, to) if side == from and maze.has(to) => maze.chime_on(to)
+    else => maze.chime_on(side)
+  }
+}
+
 // The maze that an edit leaves. Both the preview and the edit itself come from this.
 pub fn edited(maze: Maze, change: Edit) -> Maze {
+  claim every gap: Gap { result.walls.has(gap) == stands_after(maze, change, gap) }
+  claim every side: Side { result.chime_on(side) == hangs_after(maze, change, side) }
+
+  // Building a wall, or moving a wall or a chime, never costs the player a chime.
+  claim if change is :build(_) | :move_wall(_, _) | :move_chime(_, _) {
+    every chime: Chime { copies(result, chime) == copies(maze, chime) }
+  }
+
   var after = maze
   match change {
     :build(gaps) => for gap in gaps {
@@ -64,6 +102,7 @@ pub fn Piece.is_full(self) -> Bool { @visitors.size == max_visitors }
 
 pub fn Piece.apply(edit self, change: Edit) {
   // The preview is what really happens.
+  claim identical(@maze, edited(old @maze, change))
   claim preview(old @maze, change) == compare(old @maze, @maze)
 
   // No visitor is lost. Each stays put if their wall stands, and otherwise goes to the nearest.
