@@ -68,6 +68,39 @@ pub fn Side.end(self) -> Post {
 
 pub fn Side.start(self) -> Post { @opposite().end() }
 
+// A square of the floor, or of the ground around it, by the post at its top left.
+pub spec data Square { x: Int, y: Int }
+
+// The square that a visitor on this side is in.
+pub spec fn square_by(side: Side) -> Square {
+  (x, y) = (side.gap.x, side.gap.y)
+  if side.gap.is_upright {
+    Square { x: if side.is_front { x } else { x - 1 }, y }
+  } else {
+    Square { x, y: if side.is_front { y - 1 } else { y } }
+  }
+}
+
+// Which way a gap points from a post, as an hour on a clock. It's none if they don't touch.
+pub spec fn hour_from(post: Post, gap: Gap) -> Int? {
+  match (gap.x - post.x, gap.y - post.y, gap.is_upright) {
+    (0, 0, false) => 3
+    (0, 0, true) => 6
+    (-1, 0, false) => 9
+    (0, -1, true) => 12
+    else => none
+  }
+}
+
+// A visitor walks from one end of their wall to the other, and has it on their right.
+pub proof fn the_wall_is_on_the_right(side: Side) {
+  spec here = square_by(side)
+  spec across = side.end().x - side.start().x
+  spec down = side.end().y - side.start().y
+  claim every post in [side.start(), side.end()] { hour_from(post, side.gap) is not none }
+  claim square_by(side.opposite()) == Square { x: here.x - down, y: here.y + across }
+}
+
 // The side that leads away from this post, or none at the edge of the floor.
 pub fn Post.leaving(self, heading: Heading) -> Side? {
   claim every side: Side {
