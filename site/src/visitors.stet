@@ -1,14 +1,16 @@
 // Where a visitor goes as beats pass, and when their wall is taken away. A visitor is known only by
 // the side that they're on.
 import ./circuits { is_circuit }
-import ./grid { Gap, Side }
-import ./maze { Maze }
+import ./grid { Gap, Side, Square, square_by }
+import ./maze { Maze, is_walled_in }
 
 // A place on the floor in quarters of a panel, which keeps distances exact.
 data Spot { x: i16, y: i16 }
 
 // A visitor stands by the middle of a panel, a quarter of its length away from it.
 fn spot_by(side: Side) -> Spot {
+  claim Place { x: result.x, y: result.y } == standing_place(side)
+
   (x, y) = (i16(side.gap.x * 4), i16(side.gap.y * 4))
   match side.heading() {
     :east => Spot { x: x + 2, y: y - 1 }
@@ -25,6 +27,8 @@ fn squared_distance(a: Spot, b: Spot) -> Int {
 
 // How far a visitor is from the closest point of a wall, squared.
 pub fn distance_to_wall(visitor: Side, wall: Gap) -> Int {
+  claim result == reach_to_wall(visitor, wall)
+
   spot = spot_by(visitor)
   (from, to) = (wall.front().start(), wall.front().end())
   closest = Spot {
@@ -35,10 +39,54 @@ pub fn distance_to_wall(visitor: Side, wall: Gap) -> Int {
   squared_distance(spot, closest)
 }
 
+// The claims do their own measuring, from here to `is_nearest`, so that a slip in the functions
+// above can't change what "nearest" means. They count in quarters too, and lengths are squared.
+spec data Place { x: Int, y: Int }
+
+spec fn along(wall: Gap, quarters: Int) -> Place {
+  if wall.is_upright {
+    Place { x: 4 * wall.x, y: 4 * wall.y + quarters }
+  } else {
+    Place { x: 4 * wall.x + quarters, y: 4 * wall.y }
+  }
+}
+
+// It's halfway from the middle of the wall to the middle of the square.
+spec fn standing_place(side: Side) -> Place {
+  (middle, square) = (along(side.gap, 2), square_by(side))
+  Place { x: (middle.x + 4 * square.x + 2) / 2, y: (middle.y + 4 * square.y + 2) / 2 }
+}
+
+spec fn reach(visitor: Side, to: Place) -> Int {
+  from = standing_place(visitor)
+  (from.x - to.x) * (from.x - to.x) + (from.y - to.y) * (from.y - to.y)
+}
+
+// A visitor stands at a whole number of quarters, so a wall's closest point is one of these five.
+spec fn reach_to_wall(visitor: Side, wall: Gap) -> Int {
+  [0, 1, 2, 3, 4].map(quarters => reach(visitor, along(wall, quarters))).min() else 0
+}
+
+// Whether the visitor and this panel are on the same side of the line that its wall stands in.
+spec fn faces(side: Side, visitor: Side) -> Bool {
+  (there, here) = (square_by(side), square_by(visitor))
+  if side.gap.is_upright {
+    (there.x < side.gap.x) == (here.x < side.gap.x)
+  } else {
+    (there.y < side.gap.y) == (here.y < side.gap.y)
+  }
+}
+
+// This panel faces the visitor, and no wall is nearer. If some are as near, none of their panels
+// is a shorter step away.
 pub spec fn is_nearest(maze: Maze, visitor: Side, side: Side) -> Bool {
-  maze.has(side) and every wall: Gap {
-    if maze.has(wall.front()) {
-      distance_to_wall(visitor, side.gap) <= distance_to_wall(visitor, wall)
+  maze.has(side) and faces(side, visitor) and every other: Side {
+    if maze.has(other) {
+      (near, far) = (reach_to_wall(visitor, side.gap), reach_to_wall(visitor, other.gap))
+      near <= far
+        and if near == far {
+          reach(visitor, standing_place(side)) <= reach(visitor, standing_place(other))
+        }
     }
   }
 }
@@ -50,9 +98,21 @@ pub fn nearest_side(maze: Maze, visitor: Side) -> Side? {
     none => every side: Side { not maze.has(side) }
   }
 
-  maze.sides().min_by(
-    side => (distance_to_wall(visitor, side.gap), squared_distance(spot_by(visitor), spot_by(side)))
-  )
+  nearest = try maze.sides().min_by(side => remoteness(visitor, side))
+  proof the_nearer_side_faces(visitor, nearest)
+  prove remoteness(visitor, nearest) <= remoteness(visitor, nearest.opposite())
+  nearest
+}
+
+fn remoteness(visitor: Side, side: Side) -> (Int, Int) {
+  claim result == (reach_to_wall(visitor, side.gap), reach(visitor, standing_place(side)))
+
+  (distance_to_wall(visitor, side.gap), squared_distance(spot_by(visitor), spot_by(side)))
+}
+
+proof fn the_nearer_side_faces(visitor: Side, side: Side) {
+  claim faces(side, visitor)
+    == (reach(visitor, standing_place(side)) <= reach(visitor, standing_place(side.opposite())))
 }
 
 // Where a visitor gets to by passing one panel on each beat.

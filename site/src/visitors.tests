@@ -25,3 +25,7 @@ test "a visitor crosses the whole floor if they have to" {
   expect nearest(level(0, 0).front(), [upright(9, 5)]) == upright(9, 5).back()
   expect distance_to_wall(level(0, 0).front(), upright(9, 5)) == 34 * 34 + 21 * 21
 }
+
+test "of two walls that are equally near, a visitor takes the one that's a shorter step away" {
+  expect nearest(level(4, 3).front(), [level(5, 3), upright(5, 3)]) == upright(5, 3).back()
+}
