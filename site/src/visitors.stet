@@ -4,6 +4,8 @@ import ./circuits { is_circuit }
 import ./grid { Gap, Side, Square, square_by }
 import ./maze { Maze, is_walled_in }
 
+part proofs/visitors
+
 // A place on the floor in quarters of a panel, which keeps distances exact.
 data Spot { x: i16, y: i16 }
 
@@ -110,9 +112,12 @@ fn remoteness(visitor: Side, side: Side) -> (Int, Int) {
   (distance_to_wall(visitor, side.gap), squared_distance(spot_by(visitor), spot_by(side)))
 }
 
-proof fn the_nearer_side_faces(visitor: Side, side: Side) {
-  claim faces(side, visitor)
-    == (reach(visitor, standing_place(side)) <= reach(visitor, standing_place(side.opposite())))
+// Going to the nearest wall never takes a visitor into a closed room, or out of one.
+pub proof fn no_move_goes_through_a_wall(maze: Maze, room: [Square], visitor: Side, side: Side) {
+  require is_walled_in(maze, room), is_nearest(maze, visitor, side)
+  claim room.has(square_by(side)) == room.has(square_by(visitor))
+
+  the_way_is_open(maze, room, visitor, side, square_by(side))
 }
 
 // Where a visitor gets to by passing one panel on each beat.
