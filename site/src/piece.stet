@@ -4,7 +4,7 @@ import ./circuits { circuit_from }
 import ./forecast { Forecast, compare }
 import ./grid { Gap, Side }
 import ./maze { Maze, Wall, copies }
-import ./visitors { is_nearest, nearest_side }
+import ./visitors { is_nearest, nearest_side, walked }
 
 // More than this would drown each other out.
 pub const max_visitors = 12
@@ -90,10 +90,24 @@ spec fn is_bare(maze: Maze) -> Bool {
   every side: Side { not maze.has(side) }
 }
 
+// A visitor stays put if their wall stands, or if none does, and otherwise goes to the nearest.
+spec fn has_settled(maze: Maze, was: Side, now: Side) -> Bool {
+  if maze.has(was) or is_bare(maze) { now == was } else { is_nearest(maze, was, now) }
+}
+
+spec fn have_settled(maze: Maze, before: [Side], after: [Side]) -> Bool {
+  after.size == before.size and every i, was in before { has_settled(maze, was, after[i]) }
+}
+
 pub fn Piece.new() -> Piece { Piece { maze: Maze {}, visitors: [] } }
 
 // Puts a saved piece back together, unless it has too many visitors.
 pub fn Piece.restore(maze: Maze, visitors: [Side]) -> Piece? {
+  claim (result is none) == (visitors.size > max_visitors)
+  claim if result is some(piece) {
+    identical(piece.maze, maze) and have_settled(maze, visitors, piece.visitors)
+  }
+
   if visitors.size > max_visitors { return none }
   Piece { maze, visitors: visitors.map(visitor => foothold(maze, visitor)) }
 }
@@ -105,15 +119,13 @@ pub fn Piece.apply(edit self, change: Edit) {
   claim identical(@maze, edited(old @maze, change))
   claim preview(old @maze, change) == compare(old @maze, @maze)
 
-  // No visitor is lost. Each stays put if their wall stands, and otherwise goes to the nearest.
-  claim if change is not :invite(_) | :dismiss(_) {
-    @visitors.size == old @visitors.size and every i, was in old @visitors {
-      if @maze.has(was) or is_bare(@maze) {
-        @visitors[i] == was
-      } else {
-        is_nearest(@maze, was, @visitors[i])
-      }
-    }
+  // Nobody comes or goes but the one who's invited or dismissed, and that moves nobody else.
+  spec before = old @visitors
+  claim match change {
+    :invite(side) if @maze.has(side) and before.size < max_visitors => @visitors == before + [side]
+    :dismiss(side) if before.find(side) is some(at) => @visitors == before[..at] + before[at + 1..]
+    :invite(_) | :dismiss(_) => @visitors == before
+    else => have_settled(@maze, before, @visitors)
   }
 
   maze = edited(@maze, change)
@@ -142,12 +154,21 @@ pub fn Piece.step(edit self) {
 
 // The same as this many steps, but an hour's worth takes no longer than a lap's.
 pub fn Piece.skip_ahead(edit self, beats: Size) {
+  claim identical(@maze, old @maze) and @visitors.size == old @visitors.size
+  claim every i, was in old @visitors {
+    @visitors[i] == if @maze.has(was) { walked(@maze, was, beats) } else { was }
+  }
+
   @visitors = @visitors.map(visitor => further_on(@maze, visitor, beats))
 }
 
 fn further_on(maze: Maze, visitor: Side, beats: Size) -> Side {
+  claim maze.has(result) == maze.has(visitor)
+  claim result == if maze.has(visitor) { walked(maze, visitor, beats) } else { visitor }
+
   if not maze.has(visitor) { return visitor }
   lap = circuit_from(maze, visitor).panels
+  proof visitors.laps_repeat(maze, lap, beats)
   lap[beats % lap.size]
 }
 

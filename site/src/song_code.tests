@@ -32,6 +32,21 @@ test "the format stays the same" {
   expect encode(song) == "AQIAeAEBAgATBQ"
 }
 
+// The one wall is level(1, 0). A visitor's byte is 5 on its front, and 0 behind level(0, 0).
+fn visitors_read_from(visitor_bytes: [u8]) -> List<Side>? {
+  start: List<u8> = [1, 0, 0, 120, 1, u8(visitor_bytes.size), 2, 0, 0]
+  (try decode(codec.base64_url(start + visitor_bytes))).piece.visitors
+}
+
+test "a code may have twelve visitors, but not thirteen" {
+  expect visitors_read_from(List.filled(12, u8(5))) == List.filled(12, level(1, 0).front())
+  expect visitors_read_from(List.filled(13, u8(5))) is none
+}
+
+test "a visitor whose wall isn't in the code goes to the nearest one that is" {
+  expect visitors_read_from([0, 5]) == [level(1, 0).back(), level(1, 0).front()]
+}
+
 test "a code that's cut short is refused" {
   code = encode(Preset.thread.song())
   for size in 0..code.size { expect decode(code.first_bytes(size)) is none }

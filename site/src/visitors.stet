@@ -134,6 +134,14 @@ pub proof fn a_lap_takes_a_beat_for_each_panel(maze: Maze, panels: [Side], at: I
   follows_circuit(maze, panels, at, beats)
 }
 
+// However long a visitor walks, only the beats since their last whole lap count.
+pub proof fn laps_repeat(maze: Maze, panels: [Side], beats: Int) {
+  require is_circuit(maze, panels), beats >= 0
+  claim walked(maze, panels[0], beats) == panels[beats % panels.size]
+
+  if beats > 0 { laps_repeat(maze, panels, beats - 1) }
+}
+
 proof fn follows_circuit(maze: Maze, panels: [Side], at: Int, beats: Int) {
   require is_circuit(maze, panels), 0 <= at < panels.size, 0 <= beats <= panels.size
 
