@@ -181,6 +181,9 @@ pub fn Piece.strikes(self) -> List<Strike> {
       == (@visitors.has(strike.side) and @maze.chime_on(strike.side) == strike.chime)
   }
 
+  // No chime is struck twice.
+  claim every side: Side { result.count(strike => strike.side == side) <= 1 }
+
   var strikes = List<Strike>()
   for side in @visitors {
     strike = Strike { side, chime: @maze.chime_on(side) else continue }

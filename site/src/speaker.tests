@@ -1,5 +1,5 @@
 import test_tabs { open_tab, wait }
-import ./page_helpers { click_at }
+import ./page_helpers { click_at, open_maze }
 
 type Silence {}
 
@@ -59,4 +59,16 @@ test "a chime sounds as it's chosen, hung and passed, in the tuning of the momen
   tab.click("Play one beat")
   expect heard(:glass) == ["1047", "831", "831", "880"]
   expect heard(:gong) == []
+}
+
+test "visitors who share a panel sound its chime once" with test_tabs, Speaker = Silence {} {
+  tab = open_tab("/")
+  open_maze(tab, "Frère Jacques, as a round")
+
+  // That puts five visitors on the four panels of the drum's tune, and leaves none empty.
+  for _ in 0..4 { tab.click("Invite a visitor to the tune of 4 beats") }
+  for beats in 1..=4 {
+    tab.click("Play one beat")
+    expect heard(:drum).size == beats
+  }
 }
