@@ -64,7 +64,7 @@ async function openTab(sendToBrowser, address, firstScript) {
   async function evaluate(expression) {
     const { result, exceptionDetails } =
       await send("Runtime.evaluate", { expression, awaitPromise: true, returnByValue: true })
-    if (exceptionDetails) throw new Error(result.description)
+    if (exceptionDetails) throw new Error(exceptionDetails.exception.description)
     return result.value
   }
 
