@@ -36,3 +36,13 @@ test "a new tempo takes over from the next beat, and the music goes on in a hidd
   tab.click("Pause")
   expect visitors_at(tab, 350, -25) == 1
 }
+
+test "playing one beat pauses the music" {
+  tab = open_tab("/")
+  tab.type("Tempo", "60")
+  tab.click("Play")
+  wait(1s)
+  tab.click("Play one beat")
+  wait(5s)
+  expect tab.is_visible("Play") and visitors_at(tab, 150, -25) == 1
+}

@@ -72,3 +72,18 @@ test "visitors who share a panel sound its chime once" with test_tabs, Speaker =
     expect heard(:drum).size == beats
   }
 }
+
+test "a split while the music plays leaves a visitor ringing only their half, on a shorter lap"
+    with test_tabs, Speaker = Silence {} {
+  tab = open_tab("/")
+  tab.type("Tempo", "60")
+  tab.click("Play")
+  wait(1s)
+
+  // That splits the gongs' tune of 24 into 18 and 4, and the second gong goes with the wall.
+  click_at(tab, 150, 0)
+  wait(17s)
+  expect heard(:gong) == ["131", "104", "117", "87"]
+  wait(1s)
+  expect heard(:gong) == ["131", "104", "117", "87", "131"]
+}
