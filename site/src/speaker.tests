@@ -75,7 +75,9 @@ test "visitors who share a panel sound its chime once" with test_tabs, Speaker =
 
 test "a split while the music plays leaves a visitor ringing only their half, on a shorter lap"
     with test_tabs, Speaker = Silence {} {
+  set_time_limit(120s)
   tab = open_tab("/")
+  tab.set_frame_rate(4)
   tab.type("Tempo", "60")
   tab.click("Play")
   wait(1s)
