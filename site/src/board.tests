@@ -16,4 +16,7 @@ test "circuits have the same color just when they have the same length" {
   // Lengths of 48, 24, 20, 14, 12 and 6 have these hues.
   counts = [283, 216, 197, 159, 143, 79].map(hue => tab.count(css(".thread[style*=' {hue};']")))
   expect counts == [1, 1, 1, 1, 1, 2]
+
+  // Those of 14, 6 and 6 are pale.
+  expect tab.count(css(".thread.pale")) == 3
 }

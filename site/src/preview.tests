@@ -1,7 +1,7 @@
 import random
 import test_tabs { BrowserTab, css, open_tab }
 import ./helpers { scattered_maze }
-import ./page_helpers { has_wall, lengths, point, press_at, said }
+import ./page_helpers { chime_at, has_wall, lengths, point, press_at, said }
 import ./song { Song }
 import ./song_code { encode }
 
@@ -78,6 +78,15 @@ test "a dragged wall's circuits are drawn as they turn out" {
 
 test "a run of walls is drawn as it turns out, even where it passes over one that stands" {
   try_gesture([(640, 400), (800, 400), (800, 500)], "Join 48 + 14 + 6 → 72", "72 24 20 12 6")
+}
+
+test "a dragged wall's chimes are drawn where they'll hang, and not where they were" {
+  tab = open_tab("/")
+  press_at(tab, 450, 100)
+  point(tab, 650, 300)
+  expect chime_at(tab, 650, 275) == "E♭" and chime_at(tab, 650, 325) == "C"
+  expect chime_at(tab, 450, 75) is none and chime_at(tab, 450, 125) is none
+  expect_preview_to_come_true(tab, () => tab.pointer_up())
 }
 
 // Each maze takes a few seconds in Chromium, which is too long for generated seeds.

@@ -35,6 +35,11 @@ test "longer circuits are further along the rainbow, which never wraps round" {
   expect hue(138) < 360
 }
 
+test "no two lengths that a circuit can have share a color" {
+  lengths = List.filled_by(69, i => 2 * (i + 1))
+  expect Set.of(lengths.map(beats => (hue(beats), is_pale(beats)))).size == lengths.size
+}
+
 test "pointing at a chime finds its side" (side: Side) {
   expect side_near(side_point(side)) == side
 }
