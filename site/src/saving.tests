@@ -13,6 +13,15 @@ test "the maze is still there after a reload, and so is an Undo" {
   expect lengths(tab) == "48 12" and tab.value("Tempo") == "90"
 }
 
+test "of two open tabs, the one that changed last is kept, and neither disturbs the other" {
+  (first, second) = (open_tab("/"), open_tab("/"))
+  open_maze(first, "The song of Seikilos")
+  open_maze(second, "The bull dance")
+  expect lengths(first) == "48 12" and lengths(open_tab("/")) == "32 20 4 4 2 2"
+  first.type("Tempo", "90")
+  expect lengths(second) == "32 20 4 4 2 2" and lengths(open_tab("/")) == "48 12"
+}
+
 test "a save that can't be read gives the first maze" {
   tab = open_blank_tab()
   tab.store(:local, "song", "moo")

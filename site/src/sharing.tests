@@ -1,5 +1,5 @@
 import test_tabs { open_tab }
-import ./page_helpers { first_maze_lengths, lengths, open_maze }
+import ./page_helpers { first_maze_lengths, lengths, open_maze, visitors_at }
 
 with test_tabs
 
@@ -19,6 +19,23 @@ test "a friend can listen to a shared maze without losing their own" {
   expect lengths(open_tab(link)) == "48 12"
   tab.reload()
   expect lengths(tab) == "32 20 4 4 2 2"
+}
+
+test "neither playing a shared maze nor opening the same one again replaces your own" {
+  link = link_to_seikilos()
+  open_maze(open_tab("/"), "The bull dance")
+  tab = open_tab(link)
+  open_maze(tab, "The song of Seikilos")
+  tab.click("Play one beat")
+  expect lengths(tab) == "48 12" and lengths(open_tab("/")) == "32 20 4 4 2 2"
+}
+
+test "a link has the visitors where they had walked to" {
+  sender = open_tab("/", browser: "sender")
+  for _ in 0..2 { sender.click("Play one beat") }
+  sender.click("Share")
+  tab = open_tab("/#{sender.value("Link").cut('#').1 else ""}")
+  expect visitors_at(tab, 150, -25) == 1 and visitors_at(tab, 850, 275) == 1
 }
 
 test "a change to a shared maze outlasts a reload" {

@@ -22,6 +22,23 @@ test "Undo brings back a wall, its chime and its visitor, and doesn't rewind the
   expect lengths(tab) == "48 24 20 14 12 10" and visitors_at(tab, 150, -25) == 1
 }
 
+test "Undo and Redo count only the beats since their step, even past a whole lap" {
+  tab = open_tab("/")
+  tab.click("Play one beat")
+  open_maze(tab, "A bare floor")
+  for _ in 0..7 { tab.click("Play one beat") }
+
+  // Eight beats are a lap and two panels for the drums' visitor.
+  tab.click("Undo")
+  expect visitors_at(tab, 850, 275) == 1
+
+  tab.click("Send a visitor home from the tune of 24 beats")
+  tab.click("Undo")
+  for _ in 0..4 { tab.click("Play one beat") }
+  tab.click("Redo")
+  expect visitors_at(tab, 675, 350) == 1 and tab.count(css(".visitor")) == 5
+}
+
 test "another maze brings its own tempo and tuning, and opening it can be undone" {
   tab = open_tab("/")
   tab.type("Tempo", "100")
