@@ -124,6 +124,11 @@ pub fn Side.number(self) -> Int {
   (@gap.y * (columns + 1) + @gap.x) * 4 + Int(@gap.is_upright) * 2 + Int(not @is_front)
 }
 
+// The picture tells its walls, chimes and circuits apart by these numbers.
+pub proof fn no_two_sides_share_a_number(a: Side, b: Side) {
+  claim if a.number() == b.number() { a == b }
+}
+
 pub const all_gaps: List<Gap> = list_gaps()
 
 fn list_gaps() -> List<Gap> {
