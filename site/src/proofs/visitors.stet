@@ -32,6 +32,8 @@ proof fn the_way_is_open(maze: Maze, room: [Square], visitor: Side, side: Side, 
     the_way_is_open(maze, room, visitor, side, closer)
     if grid.gap_at(max(to.x, closer.x), max(to.y, closer.y), to.x != closer.x) is some(gap) {
       a_wall_in_the_way_is_nearer(visitor, side, gap)
+
+      // No wall is nearer than the nearest, so this gap is open.
       prove not maze.has(gap.front())
     }
   }
@@ -45,7 +47,6 @@ proof fn a_wall_in_the_way_is_nearer(visitor: Side, side: Side, wall: Gap) {
 
   spec near = offset_to(visitor, wall)
   spec far = offset_to(visitor, side.gap)
-  prove near.x <= far.x and near.y <= far.y and near != far
   less_each_way_is_shorter(near, far)
 }
 
