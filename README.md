@@ -6,7 +6,7 @@ It's written in Stet, whose pages are experimental. It has only been tried in Ch
 
     stet run --watch                  # serves the page
     stet prove --thorough             # proves the claims
-    stet test --thorough --scripts    # runs the tests, some of which need Chromium
+    stet test --thorough --scripts    # runs the tests, some of which need Chromium and node
 
 ## Using it
 
@@ -19,13 +19,37 @@ Press **Play**. Everything else works while the music goes on.
 
 ## The rules, and how each is kept
 
-**Every side of every wall belongs to exactly one circuit, whose length in beats equals its panel count.** It's proved for every maze that tracing ends, and puts each side of each wall in exactly one closed walk (`circuits.stet`). It's also proved that a beat moves each visitor to the next panel (`piece.stet`), and that they're first back where they began after as many beats as their circuit has panels (`visitors.stet`). Which way they turn at a junction is only tested.
+The proofs are about the plain functions that hold the rules, for every maze. That the page calls those functions with the right values, and draws what they return, is only tested.
 
-**The previewed split or join is what really happens.** It's proved that a preview names exactly the circuits that end and begin between two mazes (`forecast.stet`), and that making an edit ends and begins just those that its preview named (`piece.stet`). The preview's words and drawing are only tested, and so are which edit a gesture means and which walls that edit changes.
+**Every side of every wall belongs to exactly one circuit, whose length in beats equals its panel count.**
 
-**A visitor whose wall is removed moves to the nearest remaining one.** It's proved that no change of walls loses a visitor, that one whose wall still stands stays put, and that any other goes to a wall than which none is nearer (`piece.stet`). Distance runs straight from the visitor's place, beside the middle of their panel, to a wall's closest point. That formula is only tested, and so is the choice of the wall's nearer side.
+- Proved: tracing ends, and puts each side of each wall in exactly one closed walk (`circuits.stet`). A beat moves each visitor to the next panel (`piece.stet`), and they're first back where they began after as many beats as their circuit has panels (`visitors.stet`).
+- Proved: a visitor has their wall on their right (`grid.stet`). At a post, their hand goes clockwise to the first wall that it meets. No step leads into a closed room or out of one (`maze.stet`).
+- Only tested: the lengths that the page shows, each length's color, and the tempo.
 
-It's proved too that the chimes struck on a beat are exactly those on the visitors' panels. Their pitch and timing are only tested, as are the drawing, the keys, Undo, saving and links. No test judges how the chimes sound.
+**The previewed split or join is what really happens.**
+
+- Proved: each edit changes just the walls and chimes that it names, and a moved wall takes its chimes along. Building a wall, or moving a wall or a chime, never loses a chime or adds one (`piece.stet`).
+- Proved: a preview names exactly the circuits that end and begin between two mazes (`forecast.stet`), and making an edit ends and begins just those that its preview named (`piece.stet`).
+- Only tested: which edit a gesture means, and the preview's words and drawing. `preview.tests` compares the drawing with the result for splits, joins, removals, dragged walls and runs, and for random edits to twelve mazes.
+
+**A visitor whose wall is removed moves to the nearest remaining one.**
+
+- Proved: no change of walls loses a visitor, one whose wall still stands stays put, and any other goes to a wall than which none is nearer (`piece.stet`). They take the side that faces them, and of equally near walls, one that's the shortest step away. That never takes them into a closed room or out of one (`visitors.stet`). No claim settles a tie between equal steps.
+- Distance runs straight from the visitor's place, a quarter of a panel out from its middle, to a wall's closest point. The claims measure that for themselves, without the code's formula.
+- Proved: an invitation adds one visitor, if the wall stands and the maze has room, and a dismissal takes one from the chosen panel. Neither moves anyone else (`piece.stet`).
+
+**Visitors sound whatever hangs where they pass.**
+
+- Proved: the chimes struck on a beat are exactly those on the visitors' panels, once each (`piece.stet`).
+- Only tested: the pitch and timing of the notes that go to the speaker (`speaker.tests`), and the sound itself. `test/sound.mjs` records the built page in Chromium. It checks that each material is heard at its pitch and dies away, and that a tune's notes come from their side, within a quarter of a beat. No test judges whether the chimes sound good.
+
+**Undo and links keep the visitors' places.**
+
+- Proved: skipping ahead, as Undo and Redo do, puts each visitor where that many beats would. Restoring a piece keeps its maze, and is refused only if it has too many visitors. Each keeps their panel, or goes to the nearest wall if theirs is missing (`piece.stet`).
+- Only tested: Undo's history and its count of the beats, writing and reading a link, and saving.
+
+The keys are only tested too. The indexes and sums that aren't proved safe are checked as the page runs.
 
 ## Where the brief was silent
 
@@ -36,7 +60,7 @@ It's proved too that the chimes struck on a beat are exactly those on the visito
 
 ## The code
 
-It's all in site/src.
+It's all in site/src, apart from the script in test/. site/src/proofs has the lemmas about the nearest wall, and proofs/found has what `stet prove` saves.
 
 | Layer | Files |
 |-|-|
