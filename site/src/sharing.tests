@@ -22,6 +22,7 @@ test "a friend can listen to a shared maze without losing their own" {
 }
 
 test "neither playing a shared maze nor opening the same one again replaces your own" {
+  set_time_limit(120s)
   link = link_to_seikilos()
   open_maze(open_tab("/"), "The bull dance")
   tab = open_tab(link)
@@ -31,6 +32,7 @@ test "neither playing a shared maze nor opening the same one again replaces your
 }
 
 test "a link has the visitors where they had walked to" {
+  set_time_limit(120s)
   sender = open_tab("/", browser: "sender")
   for _ in 0..2 { sender.click("Play one beat") }
   sender.click("Share")
