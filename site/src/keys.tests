@@ -28,6 +28,18 @@ test "a wall can be carried by keys, and the hand stops at the edge of the floor
   expect has_wall(tab, "M400 0 L500 0") and not has_wall(tab, "M400 300 L500 300")
 }
 
+test "a wall that was picked up by a key is put down by a click, as its preview says" {
+  tab = open_tab("/")
+  tab.focus(css("#maze"))
+  point(tab, 450, 100)
+  tab.press("m")
+  point(tab, 650, 300)
+  expect said(tab) == "Moving the wall here turns tunes of 48 and 6 beats into 34 and 20."
+  click_at(tab, 650, 300)
+  expect lengths(tab) == "34 24 20 20 14 12 6"
+  expect has_wall(tab, "M600 300 L700 300") and not has_wall(tab, "M400 100 L500 100")
+}
+
 test "a chime can be chosen and hung by keys" {
   tab = open_tab("/")
   press_keys(tab, "c . up left t f enter")
