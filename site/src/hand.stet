@@ -24,6 +24,13 @@ pub fn Hand.is_dragging(self) -> Bool { @grip is :laying(_, _) | :carrying(_) }
 const drag_threshold = 20.0
 
 pub fn Hand.press(edit self, at: Point) {
+  // Whatever the hand holds, a click where it's pointing means the edit that was being previewed.
+  claim if @over == old @over {
+    every piece: Piece {
+      every chime: Chime { @intent(piece, chime) == (old self).intent(piece, chime) }
+    }
+  }
+
   @over = side_near(at)
   @grip = :pressing(at)
 }
