@@ -32,7 +32,7 @@ pub fn Hand.press(edit self, at: Point) {
   }
 
   @over = side_near(at)
-  @grip = :pressing(at)
+  if not @is_dragging() { @grip = :pressing(at) }
 }
 
 pub fn Hand.move_to(edit self, point: Point, piece: Piece) {
