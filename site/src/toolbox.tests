@@ -1,4 +1,4 @@
-import test_tabs { css, open_tab }
+import test_tabs { css, open_tab, wait }
 import ./page_helpers {
   chime_at, click_at, first_maze_lengths, lengths, point, press_at, said, visitors_at,
 }
@@ -40,4 +40,16 @@ test "a click invites a visitor to a panel, and another sends them home" {
   expect visitors_at(tab, 750, 575) == 1 and tab.count(css(".thread.silent")) == 1
   click_at(tab, 750, 575)
   expect visitors_at(tab, 750, 575) == 0 and tab.count(css(".thread.silent")) == 2
+}
+
+test "a click sends a visitor home, even if they walk on before the button is up" {
+  tab = open_tab("/")
+  tab.click("Visitors")
+  tab.click("Play")
+  wait(400ms)
+  press_at(tab, 50, -25)
+  expect said(tab) == "This visitor goes home."
+  wait(100ms)
+  tab.pointer_up()
+  expect tab.texts(css(".walkers")).join(" ") == "2 0 1 0 1 1 0"
 }
