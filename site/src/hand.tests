@@ -1,4 +1,5 @@
-import ./helpers { level, upright }
+import ./helpers { level, room, upright }
+import ./shapes { side_point }
 
 const bell = Chime { material: :bronze, pitch: 0 }
 
@@ -46,4 +47,24 @@ test "a visitor is invited to an empty panel, and sent home from their own" {
   expect intent_of(:visitors, [(150, 125)]) == :invite(level(1, 1).back())
   expect intent_of(:visitors, [(150, 75)]) == :dismiss(level(1, 1).front())
   expect intent_of(:visitors, [(550, 425)]) is none
+}
+
+test "a click does what it promised, however far the visitors walk while the button is down" (
+  tool: Tool,
+  places: List<u8>,
+  target: u8,
+) {
+  var piece = Piece()
+  piece.apply(:build(room(1, 1)))
+  sides = piece.maze.sides()
+  for place in places { piece.apply(:invite(sides[place % sides.size])) }
+
+  var hand = Hand(tool)
+  hand.press(side_point(sides[target % sides.size]))
+  var promised = hand.intent(piece, bell)
+  for _ in 0..4 {
+    piece.step()
+    if promised is some(:dismiss(side)) { promised = :dismiss(piece.maze.next(side)) }
+    expect hand.intent(piece, bell) == promised
+  }
 }
