@@ -71,7 +71,7 @@ pub fn pointer_down(event: PointerEvent) {
   if event.button != 0 or event.ctrl or is_second_finger(event) { return }
   @pressing_pointer = event.id
   @report = none
-  @hand.press(point_of(event))
+  @hand.press(point_of(event), studio.song.piece)
 }
 
 pub fn pointer_move(event: PointerEvent) {

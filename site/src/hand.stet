@@ -9,7 +9,8 @@ pub type Tool = walls | chimes | visitors
 
 type Grip =
   | open
-  | pressing(at: Point)
+  // `visitor` is the place in the piece's list of whoever was there, since they may walk on.
+  | pressing(at: Point, visitor: Int?)
   // `tip` is the post that the run of new walls has reached.
   | laying(gaps: List<Gap>, tip: Post)
   | carrying(from: Side)
@@ -23,20 +24,21 @@ pub fn Hand.is_dragging(self) -> Bool { @grip is :laying(_, _) | :carrying(_) }
 // A press that strays less than this is still a click.
 const drag_threshold = 20.0
 
-pub fn Hand.press(edit self, at: Point) {
+pub fn Hand.press(edit self, at: Point, piece: Piece) {
+  claim @over == side_near(at)
+
   // Whatever the hand holds, a click where it's pointing means the edit that was being previewed.
   claim if @over == old @over {
-    every piece: Piece {
-      every chime: Chime { @intent(piece, chime) == (old self).intent(piece, chime) }
-    }
+    every chime: Chime { @intent(piece, chime) == (old self).intent(piece, chime) }
   }
 
-  @over = side_near(at)
-  if not @is_dragging() { @grip = :pressing(at) }
+  side = side_near(at)
+  @over = side
+  if @grip is :open { @grip = :pressing(at, piece.visitors.find(side)) }
 }
 
 pub fn Hand.move_to(edit self, point: Point, piece: Piece) {
-  if @grip is :pressing(start) {
+  if @grip is :pressing(start, _) {
     if point.distance_to(start) < drag_threshold { return }
     @grip = @drag_from(start, piece)
   }
@@ -122,8 +124,7 @@ pub fn Hand.intent(self, piece: Piece, chime: Chime) -> Edit? {
     :walls => @wall_intent(side.gap, piece.maze.has(side))
     _ if not piece.maze.has(side) => none
     :chimes => @chime_intent(side, piece.maze.chime_on(side), chime)
-    :visitors if piece.visitors.has(side) => :dismiss(side)
-    :visitors => if piece.is_full() { none } else { :invite(side) }
+    :visitors => @visitor_intent(side, piece)
   }
 }
 
@@ -131,8 +132,14 @@ fn Hand.wall_intent(self, gap: Gap, has_wall: Bool) -> Edit? {
   match @grip {
     :laying(gaps, _) => :build(gaps)
     :carrying(from) => if has_wall { none } else { :move_wall(from.gap, gap) }
-    :open | :pressing(_) => if has_wall { :remove(gap) } else { :build([gap]) }
+    :open | :pressing(_, _) => if has_wall { :remove(gap) } else { :build([gap]) }
   }
+}
+
+fn Hand.visitor_intent(self, side: Side, piece: Piece) -> Edit? {
+  visitor = if @grip is :pressing(_, pressed) { pressed } else { piece.visitors.find(side) }
+  if visitor is some(at) { return :dismiss(try piece.visitors.get(at)) }
+  if piece.is_full() { none } else { :invite(side) }
 }
 
 fn Hand.chime_intent(self, side: Side, hanging: Chime?, chosen: Chime) -> Edit? {

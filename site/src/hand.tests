@@ -13,7 +13,7 @@ fn intent_of(tool: Tool, path: [(Int, Int)]) -> Edit? {
 
   points = path.map(((x, y)) => Point { x: F64(x), y: F64(y) })
   var hand = Hand(tool)
-  hand.press(points[0])
+  hand.press(points[0], piece)
   for point in points[1..] { hand.move_to(point, piece) }
   hand.intent(piece, bell)
 }
@@ -60,7 +60,7 @@ test "a click does what it promised, however far the visitors walk while the but
   for place in places { piece.apply(:invite(sides[place % sides.size])) }
 
   var hand = Hand(tool)
-  hand.press(side_point(sides[target % sides.size]))
+  hand.press(side_point(sides[target % sides.size]), piece)
   var promised = hand.intent(piece, bell)
   for _ in 0..4 {
     piece.step()

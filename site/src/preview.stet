@@ -39,8 +39,9 @@ pub view ComingWalls() {
 
 // Marks the panel that a chime or a visitor would go to, or leave. It's also the keyboard's cursor.
 pub view Target() {
-  side = editor.hand.over else return
+  over = editor.hand.over else return
 
+  side = if editor.intent is some(:dismiss(visitor)) { visitor } else { over }
   is_on_panel = editor.hand.tool != :walls and editor.intent is not none
 
   if not is_on_panel and not editor.is_steering { return }

@@ -50,6 +50,7 @@ test "a click sends a visitor home, even if they walk on before the button is up
   press_at(tab, 50, -25)
   expect said(tab) == "This visitor goes home."
   wait(100ms)
+  expect tab.count(css("[transform^='translate(150 -25)'] > .target")) == 1
   tab.pointer_up()
   expect tab.texts(css(".walkers")).join(" ") == "2 0 1 0 1 1 0"
 }
