@@ -14,10 +14,17 @@ test "the page fits a phone and a tablet, and a click still lands on its gap" {
   expect lengths(tab) == "26 24 24 20 14 12 6 6"
 }
 
-test "a phone on its side leaves a strip beside the maze to scroll by" {
+test "any window has room for the whole maze, and for a strip to scroll by" {
+  set_time_limit(120s)
   tab = open_tab("/")
-  tab.resize(844, 390)
-  expect tab.bounding_box(css("#maze")).height <= 390.0 - fingertip
+  for width in [340, 667, 844, 915, 1400] {
+    for height in [300, 390, 600, 900] {
+      tab.resize(width, height)
+      maze = tab.bounding_box(css("#maze"))
+      expect maze.height <= F64(height) - fingertip and maze.width <= F64(width)
+      expect maze.width >= 300.0
+    }
+  }
 }
 
 test "nothing breaks under random use" {
