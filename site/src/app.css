@@ -8,6 +8,9 @@ main { display: flex; justify-content: center; gap: 1.25rem }
 /* The maze is as large as it can be while the minotaur's words still fit below it. */
 .stage { flex: 0 1 max(30rem, (100dvh - 10.5rem) * 1010 / 710); min-width: 0 }
 
+/* A swipe on the maze lays walls, so the window must have room left to scroll by. */
+.stage { max-width: calc((100svh - 4rem) * 1010 / 710) }
+
 .host { display: flex; align-items: center; gap: 0.75rem; min-height: 4.25rem; margin-top: 0.5rem }
 .speech { margin: 0; color: #f4e6d2; font-size: 1.05rem; line-height: 1.35 }
 
@@ -21,7 +24,7 @@ aside :global(h2) { margin: 0 0 0 0.3rem; color: #f4d9b8; font-size: 1.2rem; fon
   header { justify-content: space-between; column-gap: 0.75rem }
   h1 { width: 100% }
   main { flex-direction: column; gap: 0.5rem }
-  .stage { flex: none }
+  .stage { flex: none; align-self: center; width: 100% }
   .speech { font-size: 0.95rem }
   aside { flex: none; contain: none }
 }
