@@ -52,6 +52,11 @@ test "a code that's cut short is refused" {
   for size in 0..code.size { expect decode(code.first_bytes(size)) is none }
 }
 
+test "a code with a chime of no known material, or with the same wall twice, is refused" {
+  expect decode(codec.base64_url([1, 0, 0, 120, 1, 0, 2, 76, 0])) is none
+  expect decode(codec.base64_url([1, 0, 0, 120, 2, 0, 2, 20, 0, 2, 0, 0])) is none
+}
+
 test "a damaged code is refused, or gives a song that can be saved" (at: u8, byte: u8) {
   var bytes = codec.from_base64(encode(Preset.bull.song())) else panic("it isn't base64")
   bytes[at % bytes.size] = byte
