@@ -57,8 +57,18 @@ test "a code with a chime of no known material, or with the same wall twice, is 
   expect decode(codec.base64_url([1, 0, 0, 120, 2, 0, 2, 20, 0, 2, 0, 0])) is none
 }
 
-test "a damaged code is refused, or gives a song that can be saved" (at: u8, byte: u8) {
-  var bytes = codec.from_base64(encode(Preset.bull.song())) else panic("it isn't base64")
+fn bytes_of(song: Song) -> List<u8> {
+  codec.from_base64(encode(song)) else panic("it isn't base64")
+}
+
+test "a damaged code is refused, or gives a song with all that it holds" (at: u8, byte: u8) {
+  var bytes = bytes_of(Preset.bull.song())
   bytes[at % bytes.size] = byte
-  if decode(codec.base64_url(bytes)) is some(song) { expect decode(encode(song)) == song }
+  if decode(codec.base64_url(bytes)) is some(song) {
+    expect decode(encode(song)) == song
+
+    // The visitors come last. They may differ, since one with no wall goes to the nearest.
+    size = bytes.size - song.piece.visitors.size
+    expect bytes_of(song).size == bytes.size and bytes_of(song)[..size] == bytes[..size]
+  }
 }
