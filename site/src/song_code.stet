@@ -12,6 +12,7 @@ import ./song { Song, Tempo }
 const version = 1
 const header_size = 6
 const pitches = highest_pitch + 1
+const last_chime_byte = Material.all.size * pitches
 
 pub fn encode(song: Song) -> Text {
   walls = song.piece.maze.walls
@@ -44,10 +45,9 @@ pub fn decode(code: Str) -> Song? {
 
   var maze = Maze {}
   for wall in bytes[header_size..walls_end].chunks(3) {
-    maze.walls[try all_gaps.get(wall[0])] = Wall {
-      front: read_chime(wall[1]),
-      back: read_chime(wall[2]),
-    }
+    gap = try all_gaps.get(wall[0])
+    if maze.walls.has(gap) or max(wall[1], wall[2]) > last_chime_byte { return none }
+    maze.walls[gap] = Wall { front: read_chime(wall[1]), back: read_chime(wall[2]) }
   }
 
   var visitors = List<Side>()
@@ -64,5 +64,5 @@ pub fn decode(code: Str) -> Song? {
 
 fn read_chime(byte: u8) -> Chime? {
   if byte == 0 { return none }
-  Chime { material: try Material.all.get((byte - 1) / pitches), pitch: (byte - 1) % pitches }
+  Chime { material: Material.all[(byte - 1) / pitches], pitch: (byte - 1) % pitches }
 }

@@ -53,6 +53,7 @@ test "a code that's cut short is refused" {
 }
 
 test "a code with a chime of no known material, or with the same wall twice, is refused" {
+  expect decode(codec.base64_url([1, 0, 0, 120, 1, 0, 2, 75, 0])) is not none
   expect decode(codec.base64_url([1, 0, 0, 120, 1, 0, 2, 76, 0])) is none
   expect decode(codec.base64_url([1, 0, 0, 120, 2, 0, 2, 20, 0, 2, 0, 0])) is none
 }
