@@ -80,15 +80,16 @@ spec fn faces(side: Side, visitor: Side) -> Bool {
 }
 
 // This panel faces the visitor, and no wall is nearer. If some are as near, none of their panels
-// is a shorter step away.
+// is a shorter step away, or as short a step and earlier in reading order.
 pub spec fn is_nearest(maze: Maze, visitor: Side, side: Side) -> Bool {
   maze.has(side) and faces(side, visitor) and every other: Side {
     if maze.has(other) {
       (near, far) = (reach_to_wall(visitor, side.gap), reach_to_wall(visitor, other.gap))
+      (step, other_step) =
+        (reach(visitor, standing_place(side)), reach(visitor, standing_place(other)))
       near <= far
-        and if near == far {
-          reach(visitor, standing_place(side)) <= reach(visitor, standing_place(other))
-        }
+        and (if near == far { step <= other_step })
+        and if near == far and step == other_step { side.number() <= other.number() }
     }
   }
 }
@@ -106,10 +107,18 @@ pub fn nearest_side(maze: Maze, visitor: Side) -> Side? {
   nearest
 }
 
-fn remoteness(visitor: Side, side: Side) -> (Int, Int) {
-  claim result == (reach_to_wall(visitor, side.gap), reach(visitor, standing_place(side)))
+fn remoteness(visitor: Side, side: Side) -> (Int, Int, Int) {
+  claim result
+    == (reach_to_wall(visitor, side.gap), reach(visitor, standing_place(side)), side.number())
 
-  (distance_to_wall(visitor, side.gap), squared_distance(spot_by(visitor), spot_by(side)))
+  step = squared_distance(spot_by(visitor), spot_by(side))
+  (distance_to_wall(visitor, side.gap), step, side.number())
+}
+
+// So where a visitor goes depends only on which walls stand, and not on the order they were built.
+pub proof fn only_one_side_is_nearest(maze: Maze, visitor: Side, a: Side, b: Side) {
+  require is_nearest(maze, visitor, a), is_nearest(maze, visitor, b)
+  claim a == b
 }
 
 // Going to the nearest wall never takes a visitor into a closed room, or out of one.

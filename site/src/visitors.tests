@@ -29,3 +29,8 @@ test "a visitor crosses the whole floor if they have to" {
 test "of two walls that are equally near, a visitor takes the one that's a shorter step away" {
   expect nearest(level(4, 3).front(), [level(5, 3), upright(5, 3)]) == upright(5, 3).back()
 }
+
+test "a tie goes to the wall that's first in reading order, whichever was built first" {
+  expect nearest(level(4, 3).front(), [level(3, 3), level(5, 3)]) == level(3, 3).front()
+  expect nearest(level(4, 3).front(), [level(5, 3), level(3, 3)]) == level(3, 3).front()
+}
