@@ -52,3 +52,12 @@ test "pointing at a tune dims the other circuits" {
   tab.hover("Play")
   expect tab.count(css(".thread.aside")) == 0
 }
+
+test "the keyboard can find a tune in the maze too" {
+  tab = open_tab("/")
+  tab.focus("Invite a visitor to the tune of 24 beats")
+  expect tab.count(css(".thread.aside")) == 6
+  expect tab.count(css(".thread[style*=' 216;']:not(.aside)")) == 1
+  tab.focus("Play")
+  expect tab.count(css(".thread.aside")) == 0
+}
