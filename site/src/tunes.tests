@@ -1,4 +1,4 @@
-import test_tabs { css, open_tab }
+import test_tabs { css, open_tab, wait }
 import ./page_helpers { click_at, first_maze_lengths, lengths, point }
 
 with test_tabs
@@ -58,6 +58,34 @@ test "the keyboard can find a tune in the maze too" {
   tab.focus("Invite a visitor to the tune of 24 beats")
   expect tab.count(css(".thread.aside")) == 6
   expect tab.count(css(".thread[style*=' 216;']:not(.aside)")) == 1
+  tab.focus("Play")
+  expect tab.count(css(".thread.aside")) == 0
+}
+
+// In a full maze, both of a silent tune's buttons are disabled.
+test "Tab lights up every tune in turn, whichever of its buttons are disabled" {
+  tab = open_tab("/")
+  for _ in 0..each(0, 6) { tab.click("Invite a visitor to the tune of 48 beats") }
+  tab.hover("Play")
+  tab.focus("Tuning")
+
+  var lit = Set<Text>()
+  for _ in 0..14 {
+    tab.press("tab")
+    if tab.count(css(".thread.aside")) == 6 {
+      lit.add(tab.attribute(css(".thread:not(.aside) .line"), "d") else panic("it has no path"))
+    }
+  }
+
+  expect lit.size == 7
+}
+
+test "the maze isn't left dim by a button that's disabled while it has the focus" {
+  tab = open_tab("/")
+  point(tab, 0, 0)
+  tab.hover("Play")
+  tab.press_in("Send a visitor home from the tune of 24 beats", "enter")
+  wait(1s)
   tab.focus("Play")
   expect tab.count(css(".thread.aside")) == 0
 }
