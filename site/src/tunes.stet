@@ -6,7 +6,7 @@ import ./preview
 import ./shapes { hue, is_pale }
 import ./studio
 
-// The circuit whose row is under the pointer. The maze lights it up.
+// The circuit whose row is under the pointer, or has the focus. The maze lights it up.
 pub var pointed: Circuit? = none
 
 pub view Tunes() {
@@ -25,7 +25,7 @@ pub view Tunes() {
     if studio.circuits.is_empty() {
       <p class="muted">"Even one wall makes a tune, with a beat for each side."</p>
     }
-    <ul tabindex="-1" on.pointerleave={@pointed = none}>
+    <ul tabindex="-1" on.pointerleave={@pointed = none} on.focusout={@pointed = none}>
       for circuit in studio.circuits key circuit.panels[0].number() {
         <Tune circuit={circuit}/>
       }
@@ -37,13 +37,18 @@ view Tune(circuit: Circuit) {
   live walkers = studio.visitors.filter(side => circuit.panels.has(side))
   live beats = circuit.beats()
 
+  // When both of its buttons are disabled, the row takes the focus itself.
+  live has_no_button = @walkers.is_empty() and studio.song.piece.is_full()
+
   <li
     class="tune tinted"
     class.pale={is_pale(@beats)}
     class.silent={@walkers.is_empty()}
     class.going={preview.forecast.lost.has(circuit)}
     style.--hue={hue(@beats)}
+    tabindex={if @has_no_button { some(0) } else { none }}
     on.pointerenter={@pointed = circuit}
+    on.focusin={@pointed = circuit}
   >
     <span class="length"><b>{@beats}</b>" beats"</span>
     <Score circuit={circuit}/>

@@ -82,6 +82,8 @@ test "Tab lights up every tune in turn, whichever of its buttons are disabled" {
 
 test "the maze isn't left dim by a button that's disabled while it has the focus" {
   tab = open_tab("/")
+
+  // Pointing moves the test to Chromium, since it's the real browser's events that matter here.
   point(tab, 0, 0)
   tab.hover("Play")
   tab.press_in("Send a visitor home from the tune of 24 beats", "enter")
