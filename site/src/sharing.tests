@@ -1,5 +1,6 @@
 import test_tabs { open_tab }
 import ./page_helpers { first_maze_lengths, lengths, open_maze, visitors_at }
+import ./presets { Preset }
 
 with test_tabs
 
@@ -29,6 +30,24 @@ test "neither playing a shared maze nor opening the same one again replaces your
   open_maze(tab, "The song of Seikilos")
   tab.click("Play one beat")
   expect lengths(tab) == "48 12" and lengths(open_tab("/")) == "32 20 4 4 2 2"
+}
+
+fn link_to(preset: Preset) -> Text { "/#{encode(preset.song())}" }
+
+test "coming back to a shared maze by Redo doesn't replace your own" {
+  open_maze(open_tab("/"), "The bull dance")
+  tab = open_tab(link_to(:seikilos))
+  tab.click("Undo")
+  tab.click("Redo")
+  expect lengths(tab) == "48 12" and lengths(open_tab("/")) == "32 20 4 4 2 2"
+}
+
+test "Back from a shared maze shows your own" {
+  tab = open_tab("/")
+  open_maze(tab, "The bull dance")
+  tab.visit(link_to(:seikilos))
+  tab.back()
+  expect tab.address() == "/" and lengths(tab) == "32 20 4 4 2 2"
 }
 
 test "a link has the visitors where they had walked to" {
