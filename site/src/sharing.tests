@@ -50,6 +50,37 @@ test "Back from a shared maze shows your own" {
   expect tab.address() == "/" and lengths(tab) == "32 20 4 4 2 2"
 }
 
+type Move = follow_link(is_first: Bool) | undo | redo | back | reload
+
+test "no way of going to and fro among links replaces your own maze" (moves: [Move; 8]) {
+  set_time_limit(120s)
+  tab = open_tab("/")
+  open_maze(tab, "The bull dance")
+  tab.reload()
+  var links_behind = 0
+  for move in moves {
+    match move {
+      :follow_link(is_first) => {
+        link = link_to(if is_first { :seikilos } else { :round })
+        if tab.address() != link { links_behind += 1 }
+        tab.visit(link)
+      }
+      :undo => tab.press("ctrl+z")
+      :redo => tab.press("ctrl+shift+z")
+      :back => if links_behind > 0 {
+        links_behind -= 1
+        was_at_link = tab.address() != "/"
+        tab.back()
+        if was_at_link and tab.address() == "/" { expect lengths(tab) == "32 20 4 4 2 2" }
+      }
+      :reload => tab.reload()
+    }
+
+    saved = decode(tab.stored(:local, "song") else "")
+    expect saved?.piece.maze == Preset.bull.song().piece.maze
+  }
+}
+
 test "a link has the visitors where they had walked to" {
   set_time_limit(120s)
   sender = open_tab("/", browser: "sender")
