@@ -15,7 +15,15 @@ task open_link {
     editor.let_go()
     studio.borrow_song(song)
     toasts.show("This is a shared maze. It replaces your own only if you change it.")
-  } else if not code.is_empty() {
+    return
+  }
+
+  if studio.is_borrowed {
+    editor.let_go()
+    studio.give_back_song()
+  }
+
+  if not code.is_empty() {
     toasts.show("That link doesn't hold a whole maze.", kind: :error)
   }
 }

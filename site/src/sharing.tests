@@ -98,6 +98,14 @@ test "a change to a shared maze outlasts a reload" {
   expect lengths(tab) == "48 12" and tab.value("Tempo") == "90"
 }
 
+test "undoing a change to a shared maze outlasts a reload too" {
+  tab = open_tab(link_to(:seikilos))
+  tab.type("Tempo", "90")
+  tab.click("Undo")
+  tab.reload()
+  expect lengths(tab) == "48 12" and tab.value("Tempo") == "170"
+}
+
 test "a link that was cut short says so" {
   tab = open_tab(link_to_seikilos().first_bytes(42))
   expect tab.is_visible("That link doesn't hold a whole maze.")

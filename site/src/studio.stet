@@ -7,7 +7,10 @@ import ./presets { Preset }
 import ./saving
 import ./song { Song, Tempo }
 
-pub var song = saving.saved_song() else Preset.thread.song()
+pub var song = own_song()
+
+// Someone else's song isn't saved until it's changed, so listening to it doesn't cost you your own.
+pub var is_borrowed = false
 
 pub live maze = @song.piece.maze
 pub live visitors = @song.piece.visitors
@@ -19,7 +22,7 @@ pub live circuits = trace_circuits(@maze).sorted_by(circuit => -circuit.beats())
 // How many beats have been played since the page opened.
 pub var beat: Size = 0
 
-data Snapshot { song: Song, beat: Size }
+data Snapshot { song: Song, beat: Size, is_borrowed: Bool }
 
 var history = History<Snapshot>.new(max_steps: 200)
 
@@ -43,23 +46,28 @@ pub fn apply(change: Edit) {
 pub fn set_mode(chosen: Mode) { replace_song(Song { ..@song, mode: chosen }) }
 
 pub fn set_tempo(tempo: Tempo) {
-  if not @is_changing_tempo { @history.record(snapshot()) }
+  if not @is_changing_tempo { record_change() }
   adopt(Song { ..@song, tempo })
   @is_changing_tempo = true
 }
 
 pub fn replace_song(changed: Song) {
   if changed == @song { return }
-  @history.record(snapshot())
+  record_change()
   adopt(changed)
 }
 
-// Someone else's song isn't saved until it's changed, so listening to it doesn't cost you your own.
 pub fn borrow_song(shared: Song) {
   @history.record(snapshot())
-  @song = shared
-  @is_changing_tempo = false
+  show(shared, true)
 }
+
+pub fn give_back_song() {
+  @history.record(snapshot())
+  show(own_song(), false)
+}
+
+fn own_song() -> Song { saving.saved_song() else Preset.thread.song() }
 
 pub fn undo_change() {
   var restored = snapshot()
@@ -71,16 +79,24 @@ pub fn redo_change() {
   if @history.redo(edit restored) { return_to(restored) }
 }
 
-fn snapshot() -> Snapshot { Snapshot { song: @song, beat: @beat } }
+fn snapshot() -> Snapshot { Snapshot { song: @song, beat: @beat, is_borrowed: @is_borrowed } }
+
+// A change makes a borrowed song your own, and it stays yours if that's undone.
+fn record_change() { @history.record(Snapshot { ..snapshot(), is_borrowed: false }) }
 
 // The visitors go to where they'd have walked to by now, so that Undo doesn't rewind the music.
 fn return_to(take earlier: Snapshot) {
   earlier.song.piece.skip_ahead(@beat - earlier.beat)
-  adopt(earlier.song)
+  if earlier.is_borrowed { show(earlier.song, true) } else { adopt(earlier.song) }
 }
 
 fn adopt(changed: Song) {
-  @song = changed
-  @is_changing_tempo = false
+  show(changed, false)
   saving.save(changed)
+}
+
+fn show(shown: Song, is_shared: Bool) {
+  @song = shown
+  @is_borrowed = is_shared
+  @is_changing_tempo = false
 }
