@@ -1,3 +1,4 @@
+import random
 import test_tabs { open_tab }
 import ./page_helpers { first_maze_lengths, lengths, open_maze, visitors_at }
 import ./presets { Preset }
@@ -50,18 +51,20 @@ test "Back from a shared maze shows your own" {
   expect tab.address() == "/" and lengths(tab) == "32 20 4 4 2 2"
 }
 
-type Move = follow_link(is_first: Bool) | undo | redo | back | reload
+type Move = follow_link | undo | redo | back | reload
 
-test "no way of going to and fro among links replaces your own maze" (moves: [Move; 8]) {
+// A session takes seconds, which is too long for generated ones.
+test "no way of going to and fro among links replaces your own maze" {
   set_time_limit(120s)
+  var rng = random.new(u32(each(0..8)))
   tab = open_tab("/")
   open_maze(tab, "The bull dance")
   tab.reload()
   var links_behind = 0
-  for move in moves {
-    match move {
-      :follow_link(is_first) => {
-        link = link_to(if is_first { :seikilos } else { :round })
+  for _ in 0..25 {
+    match Move.all[rng.below(Move.all.size)] {
+      :follow_link => {
+        link = link_to(if rng.below(2) == 0 { :seikilos } else { :round })
         if tab.address() != link { links_behind += 1 }
         tab.visit(link)
       }
