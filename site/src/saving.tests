@@ -1,4 +1,6 @@
-import test_tabs { css, open_blank_tab, open_tab }
+import json
+import random
+import test_tabs { BrowserTab, css, open_blank_tab, open_tab }
 import ./page_helpers { first_maze_lengths, lengths, open_maze }
 import ./presets { Preset }
 
@@ -37,6 +39,43 @@ test "a maze that you made can be had back after a preset, a link or an older ta
   open_maze(tab, "Your earlier mazes")
   tab.click("66 walls and 44 chimes, at 200")
   expect lengths(tab) == "26 24 24 20 14 12 6 6"
+}
+
+// The tempo of each maze that the browser has, whether it's the latest or an earlier one.
+fn tempos_kept(tab: BrowserTab) -> List<Int> {
+  var codes = json.decode<List<Text>>(tab.stored(:local, "earlier") else "[]")
+  codes.push(tab.stored(:local, "song") else "")
+  codes.filter_map(code => Int((try decode(code)).tempo))
+}
+
+type Move = change | open_preset | follow_link | undo | redo | reload
+
+// Each change makes a maze with a tempo of its own, which no preset has.
+test "whatever two tabs do, a maze is kept until it's changed or undone" {
+  set_time_limit(120s)
+  var rng = random.new(u32(each(0..8)))
+  tabs = [open_tab("/"), open_tab("/")]
+  var unused: List<Int> = [60, 70, 80, 90, 100, 110, 120, 130, 140, 150, 160, 180, 190]
+  var made = List<Int>()
+  for _ in 0..20 {
+    tab = tabs[rng.below(2)]
+    move = Move.all[rng.below(Move.all.size)]
+    if move is :change | :undo | :redo { made.retain(tempo => "{tempo}" != tab.value("Tempo")) }
+    match move {
+      :change => if unused.pop() is some(tempo) {
+        tab.type("Tempo", "{tempo}")
+        made.push(tempo)
+      }
+      :open_preset => open_maze(tab, "The bull dance")
+      :follow_link => tab.visit("/#{encode(Preset.seikilos.song())}")
+      :undo => tab.press("ctrl+z")
+      :redo => tab.press("ctrl+shift+z")
+      :reload => tab.reload()
+    }
+
+    kept = tempos_kept(tab)
+    expect made.filter(tempo => not kept.has(tempo)) == []
+  }
 }
 
 test "a save that can't be read gives the first maze" {
