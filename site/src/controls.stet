@@ -5,9 +5,11 @@ import ./editor
 import ./help { HelpDialog }
 import ./player
 import ./presets { Preset }
+import ./saving
 import ./sharing { ShareDialog }
 import ./song { fastest_tempo, slowest_tempo }
 import ./studio
+import ./words { summary }
 
 pub view Transport() {
   <div class="group">
@@ -46,6 +48,7 @@ pub view SongControls() {
       for preset in Preset.all {
         <menus.MenuItem on.click={editor.open(preset.song())}>{preset.title}</menus.MenuItem>
       }
+      if not saving.earlier_songs.is_empty() { <EarlierMazes/> }
     </menus.Menu>
     <IconButton label="Undo" disabled={not studio.can_undo} on.click={editor.undo()}>
       <Icon name={icons.undo_2}/>
@@ -62,6 +65,15 @@ pub view SongControls() {
   </div>
   if @shows_help { <HelpDialog on.close={@shows_help = false}/> }
   if @is_sharing { <ShareDialog on.close={@is_sharing = false}/> }
+}
+
+view EarlierMazes() {
+  <menus.Submenu>
+    view label() { "Your earlier mazes" }
+    for i, song in saving.earlier_songs key i {
+      <menus.MenuItem on.click={editor.open(song)}>{summary(song)}</menus.MenuItem>
+    }
+  </menus.Submenu>
 }
 
 view IconButton(label: Str, children: view(), ...button) {

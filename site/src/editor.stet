@@ -58,7 +58,7 @@ pub fn redo() {
 
 pub fn open(song: Song) {
   let_go()
-  studio.replace_song(song)
+  studio.open_song(song)
 }
 
 fn point_of(event: PointerEvent) -> Point {

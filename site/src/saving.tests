@@ -1,4 +1,3 @@
-import json
 import random
 import test_tabs { BrowserTab, css, open_blank_tab, open_tab }
 import ./page_helpers { first_maze_lengths, lengths, open_maze }
@@ -41,9 +40,33 @@ test "a maze that you made can be had back after a preset, a link or an older ta
   expect lengths(tab) == "26 24 24 20 14 12 6 6"
 }
 
+test "neither editing your maze nor looking through the presets adds to the earlier ones" {
+  tab = open_tab("/")
+  open_maze(tab, "The song of Seikilos")
+  open_maze(tab, "The bull dance")
+  tab.type("Tempo", "90")
+  tab.click("Play one beat")
+  tab.type("Tuning", "Ionian, sunny")
+  tab.click("Undo")
+  expect tempos_kept(tab) == [90]
+  open_maze(tab, "A bare floor")
+  expect tempos_kept(tab) == [90, 200] and tab.is_visible("Your earlier maze is kept under Mazes.")
+}
+
+test "a maze that can't be set aside isn't written over" {
+  tab = open_tab("/")
+  tab.type("Tempo", "90")
+  tab.set_storage_full(true)
+  open_maze(tab, "A bare floor")
+  expect tempos_kept(tab) == [90] and tab.count(css(".toast", showing: "can't save")) == 1
+  tab.set_storage_full(false)
+  tab.type("Tempo", "100")
+  expect tempos_kept(tab) == [90, 100]
+}
+
 // The tempo of each maze that the browser has, whether it's the latest or an earlier one.
 fn tempos_kept(tab: BrowserTab) -> List<Int> {
-  var codes = json.decode<List<Text>>(tab.stored(:local, "earlier") else "[]")
+  var codes = json.decode<SavedShelf>(tab.stored(:local, "earlier") else "\{}").codes
   codes.push(tab.stored(:local, "song") else "")
   codes.filter_map(code => Int((try decode(code)).tempo))
 }

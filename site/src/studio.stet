@@ -47,14 +47,20 @@ pub fn set_mode(chosen: Mode) { replace_song(Song { ..@song, mode: chosen }) }
 
 pub fn set_tempo(tempo: Tempo) {
   if not @is_changing_tempo { record_change() }
-  adopt(Song { ..@song, tempo })
+  adopt(Song { ..@song, tempo }, @song)
   @is_changing_tempo = true
 }
 
-pub fn replace_song(changed: Song) {
+fn replace_song(changed: Song) {
   if changed == @song { return }
   record_change()
-  adopt(changed)
+  adopt(changed, @song)
+}
+
+pub fn open_song(other: Song) {
+  if other == @song { return }
+  record_change()
+  adopt(other, none)
 }
 
 pub fn borrow_song(shared: Song) {
@@ -79,20 +85,24 @@ pub fn redo_change() {
   if @history.redo(edit restored) { return_to(restored) }
 }
 
-fn snapshot() -> Snapshot { Snapshot { song: @song, beat: @beat, is_borrowed: @is_borrowed } }
+fn snapshot() -> Snapshot {
+  Snapshot { song: @song, beat: @beat, is_borrowed: @is_borrowed }
+}
 
 // A change makes a borrowed song your own, and it stays yours if that's undone.
-fn record_change() { @history.record(Snapshot { ..snapshot(), is_borrowed: false }) }
+fn record_change() {
+  @history.record(Snapshot { ..snapshot(), is_borrowed: false })
+}
 
 // The visitors go to where they'd have walked to by now, so that Undo doesn't rewind the music.
 fn return_to(take earlier: Snapshot) {
   earlier.song.piece.skip_ahead(@beat - earlier.beat)
-  if earlier.is_borrowed { show(earlier.song, true) } else { adopt(earlier.song) }
+  if earlier.is_borrowed { show(earlier.song, true) } else { adopt(earlier.song, @song) }
 }
 
-fn adopt(changed: Song) {
+fn adopt(changed: Song, edited: Song?) {
+  saving.save(changed, edited)
   show(changed, false)
-  saving.save(changed)
 }
 
 fn show(shown: Song, is_shared: Bool) {

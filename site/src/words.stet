@@ -2,6 +2,7 @@
 import ./chime { Chime, Mode }
 import ./hand { Tool }
 import ./piece { Edit, Piece, edited, max_visitors, preview }
+import ./song { Song }
 
 pub table advice(tool: Tool, has_walls: Bool, is_full: Bool) -> Text {
   :walls    | false | _     => "Click between two posts to build a wall, or drag to lay a whole run."
@@ -43,6 +44,14 @@ fn wall_news(subject: Str, change: Edit, piece: Piece) -> Text {
   }
 
   "{news} {displaced.with_noun("visitor moves", "visitors move")} to the nearest wall."
+}
+
+// Songs have no titles, so this tells them apart, as in "12 walls and 5 chimes, at 200".
+pub fn summary(song: Song) -> Text {
+  maze = song.piece.maze
+  walls = maze.walls.size.with_noun("wall", "walls")
+  chimes = maze.sides().count(side => maze.chime_on(side) is not none).with_noun("chime", "chimes")
+  "{walls} and {chimes}, at {song.tempo}"
 }
 
 fn name(chime: Chime, mode: Mode) -> Text { "{chime.material.name} {mode.note_name(chime.pitch)}" }
