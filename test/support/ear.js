@@ -34,6 +34,18 @@
     return connect.call(this, target, ...rest)
   }
 
+  // Each sine wave's times by the audio's clock.
+  const waves = new Map()
+  const { start, stop } = OscillatorNode.prototype
+  OscillatorNode.prototype.start = function (time) {
+    waves.set(this, { start: time, stop: 1e9 })
+    start.call(this, time)
+  }
+  OscillatorNode.prototype.stop = function (time) {
+    waves.get(this).stop = time
+    stop.call(this, time)
+  }
+
   addEventListener("keydown", () => { [left, right] = [[], []] }, { capture: true })
 
   window.ear = {
@@ -41,6 +53,8 @@
 
     // Stops the sound, as a phone does for a call.
     interrupt: () => tap.context.suspend(),
+
+    waves: () => [...waves.values()],
 
     // The sound of this many seconds, from the last key press on.
     async listen(seconds) {
