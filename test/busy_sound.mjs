@@ -9,7 +9,7 @@ import { withTab } from "./support/chromium.mjs"
 const mostWaves = 250
 
 const visitors = 12
-const gong = 3
+const materials = ["bronze", "glass", "wood", "gong", "drum"]
 
 // Each visitor has a wall of their own, and rings a chime on every beat, at 400 beats a minute.
 // song_code.stet describes the bytes.
@@ -26,10 +26,29 @@ function mostAtOnce(waves) {
   return Math.max(...waves.map(wave => soundingAt(wave.start).length))
 }
 
-async function aBusyMazeRingsOnlySoManyWaves(tab) {
-  await sleep(3000)
-  const most = mostAtOnce(await tab.evaluate("ear.waves()"))
-  assert(most <= mostWaves, `${most} waves sound at once`)
+// Gives all the waves so far, once this many more beats have been sent.
+async function wavesAfter(tab, beats) {
+  const beatsIn = waves => new Set(waves.map(wave => wave.batch)).size
+  let waves = await tab.evaluate("ear.waves()")
+  const goal = beatsIn(waves) + beats
+  const deadline = performance.now() + 30_000
+  while (beatsIn(waves) < goal) {
+    assert(performance.now() < deadline, "the music has stopped")
+    await sleep(200)
+    waves = await tab.evaluate("ear.waves()")
+  }
+  return waves
+}
+
+async function everyChimeRingsButOnlySoManyAtOnce(tab, material) {
+  const waves = await wavesAfter(tab, 20)
+  const most = mostAtOnce(waves)
+  assert(most <= mostWaves, `${most} waves of ${material} sound at once`)
+
+  // Every material has three or four partials.
+  for (const beat of Map.groupBy(waves, wave => wave.batch).values()) {
+    assert([3, 4].includes(beat.length / visitors), `a beat of ${material} has ${beat.length} waves`)
+  }
 }
 
 async function noNotesPileUpDuringAnInterruption(tab) {
@@ -38,11 +57,17 @@ async function noNotesPileUpDuringAnInterruption(tab) {
   await sleep(1000)
   const piled = await tab.evaluate("ear.waves().length") - before
   assert.equal(piled, 0, `${piled} waves are waiting to sound together`)
+
+  await tab.press("Pause")
+  await tab.press("Play")
+  await wavesAfter(tab, 5)
 }
 
 const ear = await readFile(new URL("support/ear.js", import.meta.url), "utf8")
-await withTab(`/#${busiestSong(gong)}`, ear, async tab => {
-  await tab.press("Play")
-  await aBusyMazeRingsOnlySoManyWaves(tab)
-  await noNotesPileUpDuringAnInterruption(tab)
-})
+for (const [number, material] of materials.entries()) {
+  await withTab(`/#${busiestSong(number)}`, ear, async tab => {
+    await tab.press("Play")
+    await everyChimeRingsButOnlySoManyAtOnce(tab, material)
+    await noNotesPileUpDuringAnInterruption(tab)
+  })
+}

@@ -34,11 +34,13 @@
     return connect.call(this, target, ...rest)
   }
 
-  // Each sine wave's times by the audio's clock.
+  // Each sine wave's times by the audio's clock. Those that are sent in one go share a batch.
   const waves = new Map()
+  let batch = 0
   const { start, stop } = OscillatorNode.prototype
   OscillatorNode.prototype.start = function (time) {
-    waves.set(this, { start: time, stop: 1e9 })
+    waves.set(this, { start: time, stop: 1e9, batch })
+    queueMicrotask(() => batch++)
     start.call(this, time)
   }
   OscillatorNode.prototype.stop = function (time) {
