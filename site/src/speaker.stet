@@ -27,6 +27,18 @@ var output: Output? = none
 // The moment, by the page's clock, when the audio's clock was at zero.
 var audio_origin = Clock.monotonic()
 
+// A note that's still sounding. `end` is by the audio's clock, as are all the F64 times here.
+data Ringing { waves: List<OscillatorNode>, damper: GainNode, end: F64 }
+
+// The oldest comes first.
+var ringing: List<Ringing> = []
+
+// A browser falls behind with many more than this, and the music breaks up.
+const most_ringing = 48
+
+// The sound takes a moment to start, and notes may wait for it until then.
+var waking_until = Clock.monotonic()
+
 fn open_output() {
   if @output is some(output) {
     if output.context.state != :running { wake(output.context) }
@@ -34,17 +46,40 @@ fn open_output() {
     context = AudioContext()
     @output = Output { context, hall: build_hall(context) }
   }
+
+  @waking_until = Clock.monotonic() + 500ms
 }
 
 fn sound(note: Note, delay: Duration) {
   Output { context, hall } = @output else return
+
+  // The audio's clock stands still in an interruption, so its notes would all sound as it ended.
+  if context.state != :running and Clock.monotonic() > @waking_until { return }
+
   start = audio_time(context, delay)
+  @ringing.retain(other => other.end > start)
+  if @ringing.size == most_ringing { damp(@ringing.remove(0), start) }
+
+  damper = GainNode(context)
   panner = StereoPannerNode(context, pan: note.pan)
+  damper.connect(panner)
   panner.connect(hall)
   voice = voice_of(note.material)
+  var waves = List<OscillatorNode>(), end = start
   for partial in voice.partials {
-    sine_wave(context, note.frequency, voice, partial, start).connect(panner)
+    waves.push(sine_wave(context, note.frequency, voice, partial, start, damper))
+    end = max(end, start + partial.seconds)
   }
+
+  @ringing.push(Ringing { waves, damper, end })
+}
+
+// It fades the note out, since a sudden stop would click.
+fn damp(note: Ringing, time: F64) {
+  end = time + 0.05
+  note.damper.gain.set_value_at_time(1, time)
+  note.damper.gain.linear_ramp_to_value_at_time(0, end)
+  for wave in note.waves { wave.stop(end) }
 }
 
 // The audio's clock moves in jumps, which would make the rhythm uneven. So notes are timed by the
@@ -68,7 +103,8 @@ fn sine_wave(
   voice: Voice,
   partial: Partial,
   start: F64,
-) -> GainNode {
+  into: GainNode,
+) -> OscillatorNode {
   frequency = pitch * partial.ratio
   wave = OscillatorNode(context)
   wave.frequency.set_value_at_time(frequency * voice.bend, start)
@@ -80,9 +116,10 @@ fn sine_wave(
   envelope.gain.exponential_ramp_to_value_at_time(0.0003, start + partial.seconds)
 
   wave.connect(envelope)
+  envelope.connect(into)
   wave.start(start)
   wave.stop(start + partial.seconds)
-  envelope
+  wave
 }
 
 // Everything is played into a stone hall, and then through a limiter for when many chimes ring at
