@@ -14,8 +14,8 @@ Press **Play**. Everything else works while the music goes on.
 
 - **Walls.** Point at a gap or a wall to see which tunes would split or join. Click to build or remove it. Drag a wall to move it with its chimes, or drag from a gap to lay a run. Escape cancels a drag. On a touch screen, the preview shows while your finger is down.
 - **Chimes.** Choose a material and a note, and click either side of a wall. Click again to take it down, or drag it elsewhere.
-- **Visitors.** A tune with no visitor is dotted, and silent. Invite one from the list of tunes, or click a panel. Several on one tune make a round. The maze holds twelve.
-- **Mazes** has some to start from, **Share** makes a link, and **Help** lists the keys.
+- **Visitors.** A tune with no visitor is dotted, and silent. Invite one from the list of tunes, or click a panel. Point at a tune in the list, or tab to it, to see it in the maze. Several on one tune make a round. The maze holds twelve.
+- **Mazes** has some to start from, and your earlier ones. **Share** makes a link, and **Help** lists the keys.
 
 ## The rules, and how each is kept
 
@@ -31,23 +31,29 @@ The proofs are about the plain functions that hold the rules, for every maze. Th
 
 - Proved: each edit changes just the walls and chimes that it names, and a moved wall takes its chimes along. Building a wall, or moving a wall or a chime, never loses a chime or adds one (`piece.stet`).
 - Proved: a preview names exactly the circuits that end and begin between two mazes (`forecast.stet`), and making an edit ends and begins just those that its preview named (`piece.stet`).
-- Only tested: which edit a gesture means, and the preview's words and drawing. `preview.tests` compares the drawing with the result for splits, joins, removals, dragged walls and runs, and for random edits to twelve mazes.
+- Proved: pressing the button where the hand already points doesn't change the previewed edit, whatever the hand holds (`hand.stet`).
+- Only tested: which edit a gesture means, that a beat in the middle of a click doesn't change it, and the preview's words and drawing. `preview.tests` compares the drawing with the result for splits, joins, removals, dragged walls and runs, and for random edits to twelve mazes.
 
 **A visitor whose wall is removed moves to the nearest remaining one.**
 
-- Proved: no change of walls loses a visitor, one whose wall still stands stays put, and any other goes to a wall than which none is nearer (`piece.stet`). They take the side that faces them, and of equally near walls, one that's the shortest step away. That never takes them into a closed room or out of one (`visitors.stet`). No claim settles a tie between equal steps.
+- Proved: no change of walls loses a visitor, one whose wall still stands stays put, and any other goes to a wall than which none is nearer (`piece.stet`). They take the side that faces them, and of equally near walls, one that's the shortest step away. If that's a tie too, they take the first in reading order, so only one side will do. That never takes them into a closed room or out of one (`visitors.stet`).
 - Distance runs straight from the visitor's place, a quarter of a panel out from its middle, to a wall's closest point. The claims measure that for themselves, without the code's formula.
 - Proved: an invitation adds one visitor, if the wall stands and the maze has room, and a dismissal takes one from the chosen panel. Neither moves anyone else (`piece.stet`).
 
 **Visitors sound whatever hangs where they pass.**
 
 - Proved: the chimes struck on a beat are exactly those on the visitors' panels, once each (`piece.stet`).
-- Only tested: the pitch and timing of the notes that go to the speaker (`speaker.tests`), and the sound itself. `test/sound.mjs` records the built page in Chromium. It checks that each material is heard at its pitch and dies away, and that a tune's notes come from their side, within a quarter of a beat. No test judges whether the chimes sound good.
+- Only tested: the pitch and timing of the notes that go to the speaker (`speaker.tests`), and the sound itself. `test/sound.mjs` records the built page in Chromium. It checks that each material is heard at its pitch and dies away, and that a tune's notes come from their side, within a quarter of a beat. `test/busy_sound.mjs` checks that the busiest mazes ring every chime with at most 250 sine waves at once, and that no notes pile up while the browser has stopped the sound. No test judges whether the chimes sound good.
 
 **Undo and links keep the visitors' places.**
 
 - Proved: skipping ahead, as Undo and Redo do, puts each visitor where that many beats would. Restoring a piece keeps its maze, and is refused only if it has too many visitors. Each keeps their panel, or goes to the nearest wall if theirs is missing (`piece.stet`).
-- Only tested: Undo's history and its count of the beats, writing and reading a link, and saving.
+- Only tested: Undo's history and its count of the beats, and writing and reading a link.
+
+**A maze that you made isn't lost when another replaces it.**
+
+- Proved: setting a maze aside puts it first among your earlier ones, and keeps the 29 newest of the others, apart from any copy of it (`shelf.stet`).
+- Only tested: which mazes count as copies, when one has to be set aside, and the saving itself. `saving.tests` mixes edits, presets, links, Undo and reloads in two tabs.
 
 The keys are only tested too. The indexes and sums that aren't proved safe are checked as the page runs.
 
@@ -56,17 +62,20 @@ The keys are only tested too. The indexes and sums that aren't proved safe are c
 - A wall that's dragged counts as removed from its old place, so its visitors don't ride along.
 - If the last wall goes, the visitors wait where they are, and go to the next one that's built.
 - Undo and Redo don't count as removing walls. They put each visitor where they'd be by now in the restored maze, which keeps a round in step.
-- The browser keeps one maze, from the tab that changed last. A shared maze replaces it only once you change something.
+- A click on a visitor means whoever was there when the button went down.
+- At most 48 notes ring at once, and the oldest is faded out to make room. If the browser stops the sound, as for a call, the visitors walk on in silence until Pause or Play wakes it.
+- The page opens with the maze that was changed last, in any tab. A shared maze replaces it only once you change something, and Back shows yours again.
+- When a preset, a changed link or another tab replaces a maze of yours, it goes to **Your earlier mazes**, which has the last thirty. Two that differ only in where their visitors stand count as one. A save that can't be read isn't kept.
 
 ## The code
 
-It's all in site/src, apart from the script in test/. site/src/proofs has the lemmas about the nearest wall, and proofs/found has what `stet prove` saves.
+It's all in site/src, apart from the scripts in test/. site/src/proofs has the lemmas about the nearest wall, proofs/found has what `stet prove` saves, and saved/ has the stored types that `stet accept` records.
 
 | Layer | Files |
 |-|-|
-| Rules, with no state | `grid`, `chime`, `maze`, `circuits`, `forecast`, `visitors`, `piece`, `song` |
+| Rules, with no state | `grid`, `chime`, `maze`, `circuits`, `forecast`, `visitors`, `piece`, `song`, `shelf` |
 | Other plain functions | `hand` (gestures), `shapes`, `words`, `voices`, `presets`, `song_code` |
 | State and effects | `studio`, `player`, `editor`, `keys`, `speaker`, `saving` |
 | Views | `app`, `board`, `preview`, `crowd`, `figures`, `tunes`, `toolbox`, `controls`, `sharing`, `help` |
 
-It uses Stet's look, icons, menus, dialogs, toasts, tooltips, shortcuts and extra/undo. It leaves out extra/zoomable, whose drag and arrow keys would fight those that move walls; extra/data_table, since the tunes are a short list with nothing to sort or filter; and tabs, since the tools have no panels of their own.
+It uses Stet's look, icons, menus, dialogs, toasts, tooltips, shortcuts, storage and extra/undo. It leaves out extra/zoomable, whose drag and arrow keys would fight those that move walls; extra/data_table, since the tunes are a short list with nothing to sort or filter; and tabs, since the tools have no panels of their own.
