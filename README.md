@@ -15,6 +15,7 @@ Press **Play**. Everything else works while the music goes on.
 - **Walls.** Point at a gap or a wall to see which tunes would split or join. Click to build or remove it. Drag a wall to move it with its chimes, or drag from a gap to lay a run. Escape cancels a drag. On a touch screen, the preview shows while your finger is down.
 - **Chimes.** Choose a material and a note, and click either side of a wall. Click again to take it down, or drag it elsewhere.
 - **Visitors.** A tune with no visitor is dotted, and silent. Invite one from the list of tunes, or click a panel. Point at a tune in the list, or tab to it, to see it in the maze. Several on one tune make a round. The maze holds twelve.
+- **Scores.** Each listed tune has a button that opens its score, with a row for each note and a column for each beat. Click a cell to hang that note in the chosen material, or to take it down. Or type the tune as a line, such as `CDE | g.C'`, and press Enter. Six buttons shift, reverse, transpose or recast the whole tune.
 - **Mazes** has some to start from, and your earlier ones. **Share** makes a link, and **Help** lists the keys.
 
 ## The rules, and how each is kept
@@ -66,6 +67,15 @@ The keys are only tested too. The indexes and sums that aren't proved safe are c
 - At most 48 notes ring at once, and the oldest is faded out to make room. If the browser stops the sound, as for a call, the visitors walk on in silence until Pause or Play wakes it.
 - The page opens with the maze that was changed last, in any tab. A shared maze replaces it only once you change something, and Back shows yours again.
 - When a preset, a changed link or another tab replaces a maze of yours, it goes to **Your earlier mazes**, which has the last thirty. Two that differ only in where their visitors stand count as one. A save that can't be read isn't kept.
+
+In a score:
+
+- Beat 1 is the tune's first panel in reading order. After each change of walls, the score goes with the panel that was beat 1 just before it. So if a join gives it a new beat 1, Undo leaves it with the tune that has that one.
+- It closes when that panel's wall is gone, even by Undo or Redo, and when Mazes, a link or Back opens another maze. Undoing or redoing such an opening counts as a change of walls.
+- The line is shown in groups of four beats. Spaces and bars mean nothing even inside a note, so `C '` is top C, and a line of nothing else is empty.
+- A line that's too long is refused even with Repeat to fill on. That setting stays as it is from one score to the next.
+- The cells and the six buttons act on the tune, and not on a line that's typed but not yet written. The button of the score that's already open keeps that line too.
+- A cell sounds its chime even while the music plays, but not when it takes one down.
 
 ## The code
 
