@@ -4,6 +4,7 @@ import ./circuits { circuit_from }
 import ./forecast { Forecast, compare }
 import ./grid { Gap, Side }
 import ./maze { Maze, Wall, copies }
+import ./melody { Melody, melody_from }
 import ./visitors { is_nearest, nearest_side, walked }
 
 // More than this would drown each other out.
@@ -133,6 +134,30 @@ pub fn Piece.apply(edit self, change: Edit) {
   if change is :invite(side) and maze.has(side) and not @is_full() { visitors.push(side) }
   if change is :dismiss(side) and visitors.find(side) is some(at) { _ = visitors.remove(at) }
   self = Piece { maze, visitors }
+}
+
+// Replaces all that hangs along the circuit that begins at `start`.
+pub fn Piece.write(edit self, start: Side, melody: Melody) {
+  require @maze.has(start), melody.size == circuit_from(@maze, start).beats()
+  spec lap = circuit_from(old @maze, start).panels
+  claim every beat, side in lap { @maze.chime_on(side) == melody[beat] }
+
+  // It never touches a wall, a visitor or another tune's chime.
+  claim every gap: Gap { @maze.walls.has(gap) == (old @maze).walls.has(gap) }
+  claim @visitors == old @visitors
+  claim every side: Side { lap.has(side) or @maze.chime_on(side) == (old @maze).chime_on(side) }
+
+  // A tune's own melody changes nothing, and so makes no step of Undo.
+  claim if melody == melody_from(old @maze, start) { identical(self, old self) }
+
+  var maze = @maze
+  for beat, side in circuit_from(@maze, start).panels {
+    invariant if melody == melody_from(@maze, start) { identical(maze, @maze) }
+
+    maze.hang(side, melody[beat])
+  }
+
+  self = Piece { maze, visitors: @visitors }
 }
 
 fn foothold(maze: Maze, visitor: Side) -> Side {
