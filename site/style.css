@@ -15,3 +15,8 @@ body { min-height: 100dvh; background: var(--night) url(/meander.svg) repeat-x t
 /* An element that sets --hue to a circuit's gets that circuit's color. */
 .tinted { --tune: oklch(0.68 0.17 var(--hue)) }
 .tinted.pale { --tune: oklch(0.88 0.1 var(--hue)) }
+
+/* While the maze is pinned above a score, whatever is scrolled to has to come out below it. */
+@media (max-width: 56rem) and (orientation: portrait) {
+  :root:has(.scoring) { --pinned-height: min(40svh, (100vw - 1rem) * 710 / 1010); scroll-padding-top: calc(var(--pinned-height) + 0.5rem) }
+}

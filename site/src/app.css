@@ -16,8 +16,8 @@ main { display: flex; justify-content: center; gap: 1.25rem }
 
 /* The side is as tall as the stage, and scrolls if it needs more. */
 aside { display: flex; flex: 0 0 20.5rem; flex-direction: column; gap: 0.75rem; contain: size; overflow-y: auto }
-aside :global(section) { padding: 0.75rem; border-radius: 14px; background: var(--floor) }
-aside :global(h2) { margin: 0 0 0 0.3rem; color: #f4d9b8; font-size: 1.2rem; font-weight: 500 }
+main :global(section) { padding: 0.75rem; border-radius: 14px; background: var(--floor) }
+main :global(h2) { margin: 0 0 0 0.3rem; color: #f4d9b8; font-size: 1.2rem; font-weight: 500 }
 
 @media (max-width: 56rem) {
   .page { padding-inline: 0.5rem }
@@ -27,4 +27,21 @@ aside :global(h2) { margin: 0 0 0 0.3rem; color: #f4d9b8; font-size: 1.2rem; fon
   .stage { flex: none; align-self: center; width: 100% }
   .speech { font-size: 0.95rem }
   aside { flex: none; contain: none }
+}
+
+/* An open score goes beside the maze, and the tools and the tunes go below the two. */
+main.scoring { display: grid; grid-template-columns: minmax(0, 1fr) minmax(0, 1fr); gap: 0.75rem }
+.scoring .stage { position: sticky; top: 0; align-self: start; justify-self: end; width: 100% }
+.scoring aside { display: grid; grid-column: 1 / -1; grid-template-columns: subgrid; contain: none }
+.scoring aside :global(.tunes) { contain: size }
+.scoring aside :global(.tunes ul) { display: grid; grid-template-columns: repeat(auto-fill, minmax(min(18rem, 100%), 1fr)) }
+
+/* On a phone it goes below the maze, which stays at the top while the rest scrolls under it. */
+@media (max-width: 56rem) and (orientation: portrait) {
+  main.scoring, .scoring aside { display: flex; gap: 0.5rem }
+  .scoring .stage { display: contents }
+  .scoring .board { position: sticky; top: 0; z-index: 2; display: flex; justify-content: center; background: var(--night) }
+  .scoring .board :global(#maze) { width: calc(var(--pinned-height) * 1010 / 710) }
+  .scoring .host { margin-top: 0 }
+  .scoring aside :global(.tunes) { contain: none }
 }

@@ -6,7 +6,9 @@ import ./controls { SongControls, Transport }
 import ./editor
 import ./figures { Minotaur }
 import ./keys
+import ./score { Score }
 import ./speaker { Speaker, WebAudio }
+import ./studio
 import ./toolbox { Toolbox }
 import ./tunes { Tunes }
 
@@ -19,9 +21,9 @@ view Page() {
       <Transport/>
       <SongControls/>
     </header>
-    <main>
+    <main class.scoring={studio.scored is not none}>
       <div class="stage">
-        <Board/>
+        <div class="board"><Board/></div>
         <div class="host">
           <Minotaur/>
           <p class="speech" aria-live={if editor.is_steering { "polite" } else { "off" }}>
@@ -29,6 +31,7 @@ view Page() {
           </p>
         </div>
       </div>
+      if studio.scored is some(circuit) { <Score circuit={circuit}/> }
       <aside>
         <Toolbox/>
         <Tunes/>

@@ -96,6 +96,16 @@ pub fn trace_circuits(maze: Maze) -> List<Circuit> {
   found
 }
 
+// The circuit that a side belongs to, beginning where the list of tunes begins it.
+pub fn circuit_with(maze: Maze, side: Side) -> Circuit? {
+  claim (result is none) == not maze.has(side)
+  claim if result is some(circuit) {
+    trace_circuits(maze).has(circuit) and circuit.panels.has(side)
+  }
+
+  trace_circuits(maze).first_where(circuit => circuit.panels.has(side))
+}
+
 // How many of these circuits a side belongs to.
 pub spec fn owners(circuits: [Circuit], side: Side) -> Int {
   circuits.count(circuit => circuit.panels.has(side))

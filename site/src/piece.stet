@@ -145,7 +145,9 @@ pub fn Piece.write(edit self, start: Side, melody: Melody) {
   // It never touches a wall, a visitor or another tune's chime.
   claim every gap: Gap { @maze.walls.has(gap) == (old @maze).walls.has(gap) }
   claim @visitors == old @visitors
-  claim every side: Side { lap.has(side) or @maze.chime_on(side) == (old @maze).chime_on(side) }
+  claim every side: Side {
+    lap.has(side) or @maze.chime_on(side) == (old @maze).chime_on(side)
+  }
 
   // A tune's own melody changes nothing, and so makes no step of Undo.
   claim if melody == melody_from(old @maze, start) { identical(self, old self) }

@@ -1,7 +1,7 @@
 // The song that's being worked on, and its history.
 import extra/undo { History }
 import ./chime { Mode }
-import ./circuits { trace_circuits }
+import ./circuits { Circuit, circuit_with, trace_circuits }
 import ./piece { Edit }
 import ./presets { Preset }
 import ./saving
@@ -18,6 +18,9 @@ pub live mode = @song.mode
 
 // The longest comes first.
 pub live circuits = trace_circuits(@maze).sorted_by(circuit => -circuit.beats())
+
+// The tune whose score is open. When walls change, it's whichever has the panel that was beat 1.
+pub var scored: Circuit? = none
 
 // How many beats have been played since the page opened.
 pub var beat: Size = 0
@@ -43,6 +46,9 @@ pub fn apply(change: Edit) {
   replace_song(changed)
 }
 
+pub fn open_score(circuit: Circuit) { @scored = circuit }
+pub fn close_score() { @scored = none }
+
 pub fn set_mode(chosen: Mode) { replace_song(Song { ..@song, mode: chosen }) }
 
 pub fn set_tempo(tempo: Tempo) {
@@ -59,16 +65,19 @@ fn replace_song(changed: Song) {
 
 pub fn open_song(other: Song) {
   if other == @song { return }
+  close_score()
   record_change()
   adopt(other, none)
 }
 
 pub fn borrow_song(shared: Song) {
+  close_score()
   @history.record(snapshot())
   show(shared, true)
 }
 
 pub fn give_back_song() {
+  close_score()
   @history.record(snapshot())
   show(own_song(), false)
 }
@@ -106,6 +115,7 @@ fn adopt(changed: Song, edited: Song?) {
 }
 
 fn show(shown: Song, is_shared: Bool) {
+  if @scored is some(circuit) { @scored = circuit_with(shown.piece.maze, circuit.panels[0]) }
   @song = shown
   @is_borrowed = is_shared
   @is_changing_tempo = false

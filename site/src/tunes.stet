@@ -3,6 +3,7 @@ import icons { Icon }
 import ./chime { highest_pitch }
 import ./circuits { Circuit, repeat_length }
 import ./preview
+import ./scribe
 import ./shapes { hue, is_pale }
 import ./studio
 
@@ -37,21 +38,27 @@ view Tune(circuit: Circuit) {
   live walkers = studio.visitors.filter(side => circuit.panels.has(side))
   live beats = circuit.beats()
 
-  // When both of its buttons are disabled, the row takes the focus itself.
-  live has_no_button = @walkers.is_empty() and studio.song.piece.is_full()
-
   <li
     class="tune tinted"
     class.pale={is_pale(@beats)}
     class.silent={@walkers.is_empty()}
     class.going={preview.forecast.lost.has(circuit)}
     style.--hue={hue(@beats)}
-    tabindex={if @has_no_button { some(0) } else { none }}
     on.pointerenter={@pointed = circuit}
     on.focusin={@pointed = circuit}
   >
     <span class="length"><b>{@beats}</b>" beats"</span>
-    <Score circuit={circuit}/>
+    <SmallScore circuit={circuit}/>
+    <button
+      id="open-score-{circuit.panels[0].number()}"
+      class="icon ghost small opener"
+      aria-label="Open the score of the tune of {@beats} beats"
+      aria-expanded={studio.scored == circuit}
+      data-tip="Open its score"
+      on.click={scribe.open(circuit)}
+    >
+      <Icon name={icons.pencil}/>
+    </button>
     <button
       class="icon ghost small"
       aria-label="Send a visitor home from the tune of {@beats} beats"
@@ -77,10 +84,10 @@ view Tune(circuit: Circuit) {
 const score_width = 144.0
 
 // Time runs to the right, and higher notes are higher up. Each bar is a visitor.
-view Score(circuit: Circuit) {
+view SmallScore(circuit: Circuit) {
   step = score_width / F64(circuit.beats())
 
-  <svg class="score" viewBox="0 0 {score_width} 36" aria-hidden="true">
+  <svg class="small-score" viewBox="0 0 {score_width} 36" aria-hidden="true">
     for i, visitor in studio.visitors key i {
       at = circuit.panels.find(visitor) else continue
       <rect class="playhead" x={(F64(at) * step).to_fixed(1)} width={step} height="36"/>

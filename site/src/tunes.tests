@@ -62,7 +62,7 @@ test "the keyboard can find a tune in the maze too" {
   expect tab.count(css(".thread.aside")) == 0
 }
 
-// In a full maze, both of a silent tune's buttons are disabled.
+// In a full maze, a silent tune can neither gain a visitor nor lose one.
 test "Tab lights up every tune in turn, whichever of its buttons are disabled" {
   tab = open_tab("/")
   for _ in 0..each(0, 6) { tab.click("Invite a visitor to the tune of 48 beats") }
@@ -70,7 +70,7 @@ test "Tab lights up every tune in turn, whichever of its buttons are disabled" {
   tab.focus("Tuning")
 
   var lit = Set<Text>()
-  for _ in 0..14 {
+  for _ in 0..21 {
     tab.press("tab")
     if tab.count(css(".thread.aside")) == 6 {
       lit.add(tab.attribute(css(".thread:not(.aside) .line"), "d") else panic("it has no path"))

@@ -1,0 +1,104 @@
+import test_tabs { BrowserTab, css, open_tab }
+import ./page_helpers { click_at, lengths, open_maze, point, press_at }
+import ./presets { Preset }
+import ./score_helpers {
+  chimes_in_score, grid_reads, open_score, score_beats, tab_with_score, walked_beats,
+}
+import ./song_code { encode }
+
+with test_tabs
+
+const spiral = "G.EC.EF.Db..C.EAGEF.....E.Cg.Cb.FD.bE.Ca.CD..b.."
+
+test "one score is open at a time, with its notes, their materials and its visitors" {
+  tab = open_tab("/")
+  expect score_beats(tab) == 0
+  open_score(tab, 48)
+  expect grid_reads(tab) == spiral and walked_beats(tab) == "24 48"
+
+  open_score(tab, 12)
+  expect grid_reads(tab) == "C.G.G.C.G..G" and chimes_in_score(tab, "wood") == 6
+  expect tab.texts(css("#staff .count")).join(" ") == "1 2 3 4 5 6 7 8 9 10 11 12"
+  expect tab.texts(css("#staff tbody th"))[6..9] == ["high D", "high C", "low B♭"]
+  expect walked_beats(tab) == "12"
+  tab.click("Play one beat")
+  expect walked_beats(tab) == "1" and tab.count(css("#staff .walked")) == 1
+
+  tab.click("Close the score")
+  expect score_beats(tab) == 0 and tab.is_focused("Open the score of the tune of 12 beats")
+}
+
+test "a score follows a split and its Undo, and closes when its first wall is removed" {
+  tab = tab_with_score(48)
+  click_at(tab, 350, 300)
+  expect grid_reads(tab) == "G.EC.EF.Db..C.EA....E.Cg.Cb.FD.bE.Ca.CD..b.."
+  tab.click("Undo")
+  expect grid_reads(tab) == spiral
+  click_at(tab, 250, 100)
+  expect score_beats(tab) == 0
+  tab.click("Undo")
+  expect score_beats(tab) == 0
+}
+
+test "after a join, it's the new beat 1 that a score goes with" {
+  tab = tab_with_score(14)
+  click_at(tab, 450, 600)
+  expect score_beats(tab) == 28 and grid_reads(tab).starts_with("C.G.G.")
+  tab.click("Undo")
+  expect grid_reads(tab) == "C.G.G.C.G..G"
+  tab.click("Redo")
+  expect score_beats(tab) == 28
+}
+
+test "a score closes when its first wall is moved, or is taken away by Undo" {
+  tab = tab_with_score(48)
+  press_at(tab, 250, 100)
+  point(tab, 450, 0)
+  tab.pointer_up()
+  expect score_beats(tab) == 0
+
+  open_maze(tab, "A bare floor")
+  click_at(tab, 150, 300)
+  open_score(tab, 2)
+  expect grid_reads(tab) == ".."
+  tab.click("Undo")
+  expect score_beats(tab) == 0
+}
+
+// All three mazes have the wall from (2, 1) to (3, 1).
+test "a score closes when another maze is opened, even one that has its first wall" {
+  tab = tab_with_score(48)
+  open_maze(tab, "The bull dance")
+  expect score_beats(tab) == 0
+
+  open_score(tab, 32)
+  tab.visit("/#{encode(Preset.thread.song())}")
+  expect score_beats(tab) == 0
+
+  open_score(tab, 48)
+  tab.back()
+  expect lengths(tab) == "32 20 4 4 2 2" and score_beats(tab) == 0
+}
+
+fn expect_maze_in_view(tab: BrowserTab, height: Int) {
+  maze = tab.bounding_box(css("#maze"))
+  expect maze.y > -1.0 and maze.y + maze.height <= F64(height) and maze.width >= 300.0
+  expect not tab.overflows_horizontally(css("html"))
+}
+
+test "the maze stays in view and usable beside a score, in any window" {
+  (width, height) = each((340, 640), (390, 800), (844, 390), (820, 1180), (1280, 720))
+  tab = open_tab("/")
+  tab.resize(width, height)
+  open_score(tab, 48)
+  expect_maze_in_view(tab, height)
+
+  for cell in ["#cell-0-14", "#cell-47-0"] {
+    tab.hover(css(cell))
+    expect_maze_in_view(tab, height)
+    expect not tab.bounding_box(css(cell)).overlaps(tab.bounding_box(css("#maze")))
+  }
+
+  click_at(tab, 350, 300)
+  expect score_beats(tab) == 44
+}

@@ -1,0 +1,42 @@
+// Steps and questions that the score's tests share. Beats are counted from 1, as on the page.
+import test_tabs { BrowserTab, css, open_tab }
+
+pub fn open_score(tab: BrowserTab, beats: Int) {
+  tab.click("Open the score of the tune of {beats} beats")
+}
+
+// The first maze, with one of its scores open.
+pub fn tab_with_score(beats: Int) -> BrowserTab {
+  tab = open_tab("/")
+  open_score(tab, beats)
+  tab
+}
+
+// It's 0 if no score is open.
+pub fn score_beats(tab: BrowserTab) -> Int { tab.count(css("#staff .beat")) }
+
+// From the top row down.
+const spellings: List<Text> = [
+  "C'", "B", "A", "G", "F", "E", "D", "C", "b", "a", "g", "f", "e", "d", "c",
+]
+
+// Reads the tune back from where the chimes are in the grid, and spells it as a line.
+pub fn grid_reads(tab: BrowserTab) -> Text {
+  var beats: List<Text> = List.filled(score_beats(tab), "")
+  for row, spelling in spellings {
+    for at, text in tab.texts(css("#staff tbody tr:nth-child({row + 1}) td")) {
+      if not text.is_empty() { beats[at] += spelling }
+    }
+  }
+
+  beats.map(notes => if notes.is_empty() { "." } else { notes }).join("")
+}
+
+pub fn chimes_in_score(tab: BrowserTab, material: Str) -> Int {
+  tab.count(css("#staff .material-{material}"))
+}
+
+// The numbers of the beats that have a visitor.
+pub fn walked_beats(tab: BrowserTab) -> Text {
+  tab.texts(css("#staff .beat:has(svg) .count")).join(" ")
+}
