@@ -7,6 +7,7 @@ import ./editor
 import ./figures { Minotaur }
 import ./keys
 import ./score { Score }
+import ./scribe
 import ./speaker { Speaker, WebAudio }
 import ./studio
 import ./toolbox { Toolbox }
@@ -31,7 +32,7 @@ view Page() {
           </p>
         </div>
       </div>
-      if studio.scored is some(circuit) { <Score circuit={circuit}/> }
+      if studio.scored is some(circuit) { <Score key={scribe.openings} circuit={circuit}/> }
       <aside>
         <Toolbox/>
         <Tunes/>

@@ -22,5 +22,8 @@ path { fill: none; stroke-linecap: round; stroke-linejoin: round }
 .pegs { stroke: #5e2a13; stroke-width: 6 }
 .wall.going { stroke: #fff3d6; stroke-linecap: butt; stroke-dasharray: 3 8; opacity: 0.7 }
 
+.lit rect { fill: #fff3d6; opacity: 0.45 }
+.lit path { stroke: #fff; stroke-width: 9 }
+
 .chime.going { opacity: 0.35 }
 .hook { fill: var(--floor); stroke: #f4d9b8; stroke-width: 2 }

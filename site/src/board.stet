@@ -7,7 +7,8 @@ import ./grid { Post }
 import ./keys
 import ./maze { Maze }
 import ./preview
-import ./shapes { circuit_path, hue, is_pale, margin, post_point, side_point, wall_path }
+import ./scribe
+import ./shapes { circuit_path, hue, is_pale, margin, post_point, side_point, side_pose, wall_path }
 import ./studio
 import ./tunes
 
@@ -33,6 +34,7 @@ pub view Board() {
     }
     <Walls maze={studio.maze}/>
     <preview.ComingWalls/>
+    <LitPanel/>
     <Chimes maze={preview.maze}/>
     <preview.Target/>
     <Crowd/>
@@ -81,6 +83,16 @@ view Walls(maze: Maze) {
     class="pegs"
     d={maze.sides().map(side => "M{post_point(side.end()).coordinates()} h0").join(" ")}
   />
+}
+
+// The panel whose column is pointed at in the score.
+view LitPanel() {
+  pose = side_pose(scribe.lit_panel else return)
+
+  <g class="lit" transform="translate({pose.at.coordinates()}) rotate({pose.degrees})">
+    <rect x="-50" y="-25" width="100" height="50" rx="10"/>
+    <path d="M-48 21 H48"/>
+  </g>
 }
 
 // These are drawn as the edit under the hand would leave them.

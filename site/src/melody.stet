@@ -20,3 +20,15 @@ pub fn melody_from(maze: Maze, start: Side) -> Melody {
 
   lap.map(side => maze.chime_on(side))
 }
+
+// Hangs a chime on one beat, or takes it down if that very chime is there.
+pub fn toggled(melody: Melody, beat: Int, chime: Chime) -> Melody {
+  require 0 <= beat < melody.size
+  claim result.size == melody.size
+  claim if melody[beat] == chime { result[beat] is none } else { result[beat] == chime }
+  claim every other in 0..melody.size { other == beat or result[other] == melody[other] }
+
+  var changed = melody
+  changed[beat] = if melody[beat] == chime { none } else { chime }
+  changed
+}

@@ -40,3 +40,9 @@ pub fn chimes_in_score(tab: BrowserTab, material: Str) -> Int {
 pub fn walked_beats(tab: BrowserTab) -> Text {
   tab.texts(css("#staff .beat:has(svg) .count")).join(" ")
 }
+
+// `note` is a row's name, such as "high C".
+pub fn cell(beat: Int, note: Str) -> Text {
+  label = "Beat {beat}, {note}"
+  css("#staff button:is([aria-label='{label}'], [aria-label^='{label},'])")
+}

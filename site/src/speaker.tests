@@ -1,17 +1,6 @@
 import test_tabs { open_tab, wait }
 import ./page_helpers { click_at, open_maze }
-
-type Silence {}
-
-Silence is Speaker {
-  fn switch_on(self) {}
-  fn play(self, _note: Note, _delay: Duration) {}
-}
-
-fn heard(material: Material) -> List<Text> {
-  notes = Speaker.play.calls.map(call => call.args.note)
-  notes.filter(note => note.material == material).map(note => note.frequency.to_fixed(0))
-}
+import ./speaker_helpers { Silence, heard }
 
 test "the page plays what the visitors pass, in order" with test_tabs, Speaker = Silence {} {
   tab = open_tab("/")

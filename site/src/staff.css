@@ -4,6 +4,7 @@
 /* A short tune's columns widen to fill the room, and a long one's scroll. */
 table { width: 100%; min-width: calc(var(--names) + var(--beats) * 1.5rem); margin: 0; border-collapse: separate; border-spacing: 0; table-layout: fixed; user-select: none }
 .names { width: var(--names) }
+.pointed { background: #ffffff1c }
 .walked { background: color-mix(in srgb, var(--tune) 35%, transparent) }
 
 tr { background: none }
@@ -17,4 +18,6 @@ th:first-child { position: sticky; left: 0; z-index: 1; padding-right: 0.4rem; b
 .beat { height: 1.9rem; background: none }
 .crowd { display: flex; align-items: center; justify-content: center; height: 0.9rem; color: #fffaf0 }
 .crowd :global(svg) { width: 0.8rem; height: 0.8rem; fill: currentColor }
+td button { display: block; width: 100%; height: 1.5rem; min-height: 0; padding: 0; border-radius: 4px; background: none; outline-offset: -2px; touch-action: manipulation }
+td button:hover { background: #ffffff26 }
 td svg { display: block; width: 1.5rem; height: 1.5rem; margin: auto }

@@ -2,6 +2,8 @@
 import extra/undo { History }
 import ./chime { Mode }
 import ./circuits { Circuit, circuit_with, trace_circuits }
+import ./grid { Side }
+import ./melody { Melody }
 import ./piece { Edit }
 import ./presets { Preset }
 import ./saving
@@ -43,6 +45,12 @@ pub fn step() {
 pub fn apply(change: Edit) {
   var changed = copy @song
   changed.piece.apply(change)
+  replace_song(changed)
+}
+
+pub fn write(start: Side, melody: Melody) {
+  var changed = copy @song
+  changed.piece.write(start, melody)
   replace_song(changed)
 }
 
