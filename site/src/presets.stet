@@ -1,6 +1,7 @@
 // The mazes that come with the page.
-import ./chime { Material, Mode, Pitch }
+import ./chime { Material, Mode }
 import ./grid { Column, Gap, Row }
+import ./line { read_line }
 import ./song { Part, Song, Tempo }
 
 pub table Preset | title: Str {
@@ -36,10 +37,9 @@ fn compose(plan: Str, mode: Mode, tempo: Tempo, parts: [Part]) -> Song {
   song
 }
 
-// A part that starts above the wall that runs east from a post. Small letters are the low octave,
-// capitals are the high one, and a dot is a rest. Spaces only mark the bars.
-fn part_at(x: Column, y: Row, material: Material, score: Str, visitors: Int = 1) -> Part {
-  notes = score.replace(" ", "").bytes.map(letter => Pitch.of(try "cdefgabCDEFGAB".find(letter)))
+// A part that starts above the wall that runs east from a post.
+fn part_at(x: Column, y: Row, material: Material, line: Str, visitors: Int = 1) -> Part {
+  notes = read_line(line) catch _ { panic("a preset's line has a stray character") }
   Part { start: Gap { x, y, is_upright: false }.front(), material, notes, visitors }
 }
 
