@@ -1,3 +1,13 @@
 #score { display: flex; flex-direction: column; gap: 0.5rem; min-width: 0; outline: none }
 header { display: flex; align-items: center; justify-content: space-between }
 h2::before { content: ""; display: inline-block; width: 0.8rem; height: 0.8rem; margin-right: 0.5rem; border-radius: 50%; background: var(--tune) }
+
+form { display: flex; flex-flow: row wrap; align-items: center; gap: 0.4rem 0.5rem; max-width: none }
+.notes { flex: 1 1 14rem; width: auto; min-width: 0; font-family: ui-monospace, monospace; font-size: 1rem; font-variant-ligatures: none }
+label { white-space: nowrap }
+
+/* A refusal takes the hint's place, so that the grid doesn't move as it comes and goes. */
+.remarks { display: grid; margin-inline: 0.3rem; color: var(--muted-foreground); font-size: 0.85rem; line-height: 1.25 }
+.remarks p { grid-area: 1 / 1; margin: 0 }
+.refused #notation { visibility: hidden }
+#refusal { color: #f5a9a0; font-weight: 600 }

@@ -20,6 +20,36 @@ pub view Score(circuit: Circuit) {
         <Icon name={icons.x}/>
       </button>
     </header>
+    <LineForm/>
+    <div class="remarks" class.refused={not scribe.refusal.is_empty()}>
+      <p id="notation">
+        "Type cdefgab for low notes, CDEFGAB for high, C' for top C, and a dot for a rest."
+      </p>
+      <p id="refusal" role="alert">{scribe.refusal}</p>
+    </div>
     <Staff circuit={circuit}/>
   </section>
+}
+
+// A phone mustn't correct what's typed, as by curling top C's mark.
+view LineForm() {
+  <form on.submit={scribe.write_line()}>
+    <input
+      class="notes"
+      aria-label="Line"
+      aria-describedby="notation refusal"
+      autocapitalize="off"
+      autocomplete="off"
+      autocorrect="off"
+      spellcheck="false"
+      value={scribe.line}
+      on.input={scribe.set_draft(value)}
+      on.keydown.escape={scribe.set_draft(none)}
+    />
+    <button>"Write"</button>
+    <label>
+      <input type="checkbox" checked={scribe.repeats} on.change={scribe.set_repeats(checked)}/>
+      "Repeat to fill"
+    </label>
+  </form>
 }

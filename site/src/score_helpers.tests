@@ -46,3 +46,17 @@ pub fn cell(beat: Int, note: Str) -> Text {
   label = "Beat {beat}, {note}"
   css("#staff button:is([aria-label='{label}'], [aria-label^='{label},'])")
 }
+
+pub fn write(tab: BrowserTab, line: Str) {
+  tab.type("Line", line)
+  tab.click("Write")
+}
+
+// The tune, which the line and the grid have to agree on.
+pub fn reads(tab: BrowserTab) -> Text {
+  line = tab.value("Line").replace(" ", "")
+  expect line == grid_reads(tab)
+  line
+}
+
+pub fn refusal(tab: BrowserTab) -> Text { tab.texts(css("#refusal")).join("") }

@@ -3,9 +3,11 @@ import ./chime { Chime, Pitch }
 import ./circuits { Circuit }
 import ./editor
 import ./grid { Side }
+import ./line { line_of, written }
 import ./melody { Melody, melody_from, toggled }
 import ./player
 import ./studio
+import ./words { line_refusal }
 
 pub live melody: Melody = match studio.scored {
   some(circuit) => melody_from(studio.maze, circuit.panels[0])
@@ -23,11 +25,26 @@ pub live lit_panel: Side? = match (studio.scored, @pointed) {
 // Counts the scores that have been opened, so that the page can start each one afresh.
 pub var openings = 0
 
+// What has been typed, and not yet written. Without it, the line follows the tune.
+var draft: Text? = none
+pub live line = @draft else line_of(@melody)
+pub var repeats = false
+
+// Why the last change wasn't made, or else "". It goes when the line or the tune changes.
+pub var refusal = ""
+
+task drop_refusal {
+  restart on @melody
+
+  @refusal = ""
+}
+
 pub fn open(circuit: Circuit) {
   if studio.scored != circuit {
     studio.open_score(circuit)
     @openings += 1
     @pointed = none
+    set_draft(none)
   }
 
   Window.scroll_into_view("score")
@@ -49,7 +66,25 @@ pub fn toggle(beat: Int, pitch: Pitch) {
   if changed[beat] is not none { player.try_out(chime) }
 }
 
+pub fn set_draft(typed: Text?) {
+  @draft = typed
+  @refusal = ""
+}
+
+pub fn set_repeats(is_on: Bool) { @repeats = is_on }
+
+pub fn write_line() {
+  changed = written(@melody, @line, editor.chosen_chime.material, @repeats) catch error {
+    @refusal = line_refusal(error, @line, @melody.size)
+    return
+  }
+
+  @draft = none
+  rewrite(changed)
+}
+
 fn rewrite(changed: Melody) {
   circuit = studio.scored else panic("no score is open")
+  @refusal = ""
   studio.write(circuit.panels[0], changed)
 }

@@ -65,14 +65,14 @@ fn press_keys(tab: BrowserTab, keys: Str) {
 test "a score can be opened and written by keys alone, and Tab stops in its grid just once" {
   tab = open_tab("/")
   tab.press_in("Open the score of the tune of 14 beats", "enter")
-  press_keys(tab, "tab tab")
+  press_keys(tab, "tab tab tab tab tab")
   expect is_lit(tab, 750, 475)
   press_keys(tab, "left enter right up space pagedown down down enter end right enter")
   press_keys(tab, "pageup enter home up up up up up up up up up enter")
   expect grid_reads(tab) == "C'D...b...b...b"
 
   press_keys(tab, "end shift+tab")
-  expect tab.is_focused("Close the score") and tab.count(css(".lit")) == 0
+  expect tab.is_focused("Repeat to fill") and tab.count(css(".lit")) == 0
   tab.press("tab")
   expect tab.is_focused(cell(14, "top C"))
 }
@@ -89,6 +89,6 @@ test "the keys bring their cell into view, and still have one after the tune shr
 
   tab.press("end")
   click_at(tab, 350, 300)
-  tab.press_in("Close the score", "tab")
+  tab.press_in("Repeat to fill", "tab")
   expect tab.is_focused(cell(44, "high C"))
 }

@@ -1,6 +1,7 @@
 // What the minotaur says.
 import ./chime { Chime, Mode }
 import ./hand { Tool }
+import ./line { LineError }
 import ./piece { Edit, Piece, edited, max_visitors, preview }
 import ./song { Song }
 
@@ -55,3 +56,13 @@ pub fn summary(song: Song) -> Text {
 }
 
 fn name(chime: Chime, mode: Mode) -> Text { "{chime.material.name} {mode.note_name(chime.pitch)}" }
+
+pub fn line_refusal(error: LineError, line: Str, tune_beats: Int) -> Text {
+  match error {
+    :stray(at) => {
+      stray = line[at..].chars.list()[0]
+      "I can't read “{stray}” there. Use cdefgab, CDEFGAB, C' and dots."
+    }
+    :too_long(beats) => "That line has {beats} beats, and this tune has only {tune_beats}."
+  }
+}

@@ -1,0 +1,162 @@
+import test_tabs { becomes_true, css, open_tab, wait }
+import ./grid
+import ./page_helpers { chime_at, click_at, lengths }
+import ./score_helpers {
+  cell, chimes_in_score, grid_reads, open_score, reads, refusal, score_beats, tab_with_score,
+  walked_beats, write,
+}
+import ./song { Song }
+import ./song_code { encode }
+import ./speaker { Speaker }
+import ./speaker_helpers { Silence, heard }
+
+with test_tabs
+
+test "a short line ends in rests or repeats, and an empty one clears the tune" {
+  tab = tab_with_score(14)
+  write(tab, "CDE | g.C'")
+  expect reads(tab) == "CDEg.C'........" and chimes_in_score(tab, "bronze") == 5
+
+  tab.click("Repeat to fill")
+  write(tab, "CDE | g.C'")
+  expect reads(tab) == "CDEg.C'CDEg.C'CD" and chimes_in_score(tab, "bronze") == 12
+  write(tab, "")
+  expect reads(tab) == ".............." and walked_beats(tab) == ""
+}
+
+test "a refusal says why and changes nothing, and the line can be written once it fits" {
+  tab = tab_with_score(14)
+  for (line, stray) in [
+    ("CDH", "H"),
+    ("D'", "'"),
+    ("C E♭ x", "♭"),
+    ("CDEC CDEC CDEC CDEC 🎵", "🎵"),
+  ] {
+    write(tab, line)
+    expect refusal(tab).starts_with("I can't read “{stray}”") and tab.value("Line") == line
+  }
+
+  write(tab, "CDEC CDEC EFG. EFG.")
+  tab.click("Play one beat")
+  expect refusal(tab) == "That line has 16 beats, and this tune has only 14."
+  expect grid_reads(tab) == ".............." and tab.is_disabled("Undo")
+
+  click_at(tab, 450, 600)
+  expect score_beats(tab) == 28 and tab.value("Line") == "CDEC CDEC EFG. EFG."
+  expect refusal(tab) == ""
+  tab.click("Write")
+  expect reads(tab) == "CDECCDECEFG.EFG............."
+  expect tab.count(css(".chime[transform^='translate(50 475)'] .material-wood")) == 1
+  expect (chimes_in_score(tab, "wood"), chimes_in_score(tab, "bronze")) == (1, 13)
+}
+
+test "what's typed outlasts edits and beats, until Escape or another score" {
+  tab = tab_with_score(12)
+  tab.type("Line", "abc")
+  tab.click(cell(2, "low D"))
+  tab.click("Play one beat")
+  tab.click("Undo")
+  tab.click("Redo")
+  open_score(tab, 12)
+  expect tab.value("Line") == "abc"
+
+  tab.press_in("Line", "escape")
+  expect reads(tab) == "CdG.G.C.G..G"
+  tab.click("Undo")
+  expect reads(tab) == "C.G.G.C.G..G"
+
+  write(tab, "x")
+  open_score(tab, 14)
+  expect reads(tab) == ".............." and refusal(tab) == ""
+  write(tab, "x")
+  tab.click("Close the score")
+  open_score(tab, 14)
+  expect reads(tab) == ".............." and refusal(tab) == ""
+}
+
+test "writing inside a room leaves the tune on the other side of its walls alone" {
+  tab = open_tab("/")
+  tab.click(css(".tune:last-child .opener"))
+  write(tab, "cdefga")
+  expect [chime_at(tab, 750, 325), chime_at(tab, 725, 350), chime_at(tab, 850, 325)]
+    == ["C", "D", "A♭"]
+  tab.click(css(".tune:nth-child(6) .opener"))
+  expect reads(tab) == "c..G.g" and chimes_in_score(tab, "drum") == 3
+}
+
+test "a line is typed while the music plays, and is then heard, saved and shared"
+    with Speaker = Silence {} {
+  set_time_limit(120s)
+  tab = open_tab("/")
+  tab.set_frame_rate(4)
+
+  // That leaves the new tune as the only bronze that's heard.
+  for _ in 0..2 { tab.click("Send a visitor home from the tune of 48 beats") }
+  tab.click("Play")
+  open_score(tab, 14)
+  tab.type("Line", "")
+  for key in ["b", "c", ".", "shift+c"] {
+    tab.press(key)
+    wait(700ms)
+  }
+
+  expect tab.is_visible("Pause") and tab.value("Line") == "bc.C"
+  expect tab.attribute("Walls", "aria-pressed") == "true"
+  expect tab.attribute("high C", "aria-pressed") == "true"
+
+  tab.press("enter")
+  tab.click("Invite a visitor to the tune of 14 beats")
+  expect becomes_true(10s, () => walked_beats(tab) == "14")
+  tab.click("Pause")
+  for _ in 0..2 {
+    lap = List.filled_by(14, _ => {
+      before = heard(:bronze).size
+      tab.click("Play one beat")
+      heard(:bronze)[before..].join(" ")
+    })
+
+    expect lap == ["466", "262", "", "523"] + List<Text>.filled(10, "")
+  }
+
+  tab.click("Share")
+  friend = open_tab("/#{tab.value("Link").cut('#').1 else ""}", browser: "friend")
+  tab.reload()
+  for other in [tab, friend] {
+    open_score(other, 14)
+    expect reads(other) == "bc.C.........."
+  }
+}
+
+test "no key that's typed in the line is a shortcut, not even Undo's" {
+  tab = tab_with_score(14)
+  write(tab, "c")
+  tab.type("Line", "pbwcv,.")
+  expect tab.value("Line") == "pbwcv,."
+  tab.press(each("ctrl+z", "ctrl+shift+z"))
+  expect grid_reads(tab) == "c............." and tab.is_visible("Play")
+  expect tab.attribute("Walls", "aria-pressed") == "true"
+}
+
+test "the longest tune can be filled, and its last chime reached on a phone" {
+  set_time_limit(120s)
+  var song = Song {}
+  song.piece.apply(:build(grid.all_gaps.filter(gap => gap.is_upright or gap.y == 0)))
+  tab = open_tab("/#{encode(song)}")
+  tab.resize(390, 800)
+  open_score(tab, 138)
+  tab.click("Repeat to fill")
+  write(tab, "cdefgab")
+  expect tab.count(css(".chime")) == 138 and chime_at(tab, -25, 50) == "G"
+
+  tab.scroll_by(css("#staff"), 4000.0, 0.0)
+  last = tab.bounding_box(cell(138, "low G"))
+  expect last.x > 0.0 and last.x + last.width <= 390.0 and min(last.width, last.height) >= 24.0
+  expect not tab.overflows_horizontally(css("html"))
+  tab.tap(cell(138, "low G"))
+  expect tab.count(css(".chime")) == 137 and chime_at(tab, -25, 50) is none
+
+  tab.click("Undo")
+  expect tab.count(css(".chime")) == 138
+  tab.click("Undo")
+  expect tab.count(css(".chime")) == 0 and lengths(tab) == "138"
+}
