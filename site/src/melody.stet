@@ -1,5 +1,5 @@
 // A melody is what hangs along one circuit: a chime or a rest for each beat.
-import ./chime { Chime }
+import ./chime { Chime, Material, highest_pitch }
 import ./circuits { circuit_from }
 import ./grid { Side }
 import ./maze { Maze }
@@ -31,4 +31,76 @@ pub fn toggled(melody: Melody, beat: Int, chime: Chime) -> Melody {
   var changed = melody
   changed[beat] = if melody[beat] == chime { none } else { chime }
   changed
+}
+
+// What can be done to a whole tune at once.
+pub table Variation | label: Str | tip: Str {
+  earlier  | "Earlier"  | "Move every chime a beat earlier"
+  later    | "Later"    | "Move every chime a beat later"
+  backward | "Backward" | "Reverse the beats"
+  higher   | "Higher"   | "Move every note up a row"
+  lower    | "Lower"    | "Move every note down a row"
+  recast   | "Recast"   | "Give every chime the chosen material"
+}
+
+// The first beat whose note would leave the rows.
+pub type RangeError = too_high(beat: Size) | too_low(beat: Size)
+
+// Where a variation takes the chime on this beat, in a tune of that many.
+spec fn beat_after(variation: Variation, beat: Int, beats: Int) -> Int {
+  match variation {
+    :earlier => if beat == 0 { beats - 1 } else { beat - 1 }
+    :later => if beat == beats - 1 { 0 } else { beat + 1 }
+    :backward => beats - 1 - beat
+    :higher | :lower | :recast => beat
+  }
+}
+
+spec fn has_note(melody: Melody, pitch: Int) -> Bool {
+  melody.any(hanging => hanging is some(chime) and chime.pitch == pitch)
+}
+
+pub fn varied(melody: Melody, variation: Variation, material: Material) -> Melody {
+  require not melody.is_empty()
+  claim fails == ((variation == :higher and has_note(melody, 14)) or (variation == :lower and has_note(melody, 0)))
+  claim if succeeds {
+    result.size == melody.size and every beat, hanging in melody {
+      match (hanging, result[beat_after(variation, beat, melody.size)]) {
+        (some(was), some(now)) =>
+          now.pitch == was.pitch + Int(variation == :higher) - Int(variation == :lower)
+            and now.material == if variation == :recast { material } else { was.material }
+        (none, none) => true
+        else => false
+      }
+    }
+  }
+
+  // No chime is lost or added.
+  claim if succeeds {
+    result.count(hanging => hanging is not none) == melody.count(hanging => hanging is not none)
+  }
+
+  last = melody.size - 1
+  match variation {
+    :earlier => melody[1..] + melody[..1]
+    :later => melody[last..] + melody[..last]
+    :backward => melody.reversed()
+    :higher => {
+      if beat_of(melody, highest_pitch) is some(beat) { fail RangeError.too_high(beat) }
+      transposed(melody, 1)
+    }
+    :lower => {
+      if beat_of(melody, 0) is some(beat) { fail RangeError.too_low(beat) }
+      transposed(melody, -1)
+    }
+    :recast => melody.map(hanging => hanging.map(chime => Chime { ..chime, material }))
+  }
+}
+
+fn beat_of(melody: Melody, pitch: Int) -> Size? {
+  melody.find_where(hanging => hanging is some(chime) and chime.pitch == pitch)
+}
+
+fn transposed(melody: Melody, rows: Int) -> Melody {
+  melody.map(hanging => hanging.map(chime => Chime { ..chime, pitch: chime.pitch + rows }))
 }

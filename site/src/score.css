@@ -1,6 +1,14 @@
-#score { display: flex; flex-direction: column; gap: 0.5rem; min-width: 0; outline: none }
-header { display: flex; align-items: center; justify-content: space-between }
+#score { display: flex; flex-direction: column; gap: 0.5rem; min-width: 0; outline: none; container-type: inline-size }
+header { display: flex; flex-wrap: wrap; align-items: center; justify-content: space-between; gap: 0.4rem }
 h2::before { content: ""; display: inline-block; width: 0.8rem; height: 0.8rem; margin-right: 0.5rem; border-radius: 50%; background: var(--tune) }
+
+.variations { display: flex; flex-wrap: wrap; gap: 0.2rem; margin-left: auto }
+.variations button { flex: auto; padding-inline: 0.4rem }
+
+@container (max-width: 36rem) {
+  .variations { order: 1; width: 100% }
+  .variations button { padding-inline: 0.15rem; font-size: 0.8rem }
+}
 
 form { display: flex; flex-flow: row wrap; align-items: center; gap: 0.4rem 0.5rem; max-width: none }
 .notes { flex: 1 1 14rem; width: auto; min-width: 0; font-family: ui-monospace, monospace; font-size: 1rem; font-variant-ligatures: none }

@@ -1,6 +1,7 @@
 // The open score, in which one tune's melody is written.
 import icons { Icon }
 import ./circuits { Circuit }
+import ./melody { Variation }
 import ./scribe
 import ./shapes { hue, is_pale }
 import ./staff { Staff }
@@ -16,6 +17,7 @@ pub view Score(circuit: Circuit) {
   >
     <header>
       <h2>"A tune of {circuit.beats()} beats"</h2>
+      <Variations/>
       <button class="icon ghost small" aria-label="Close the score" on.click={scribe.close()}>
         <Icon name={icons.x}/>
       </button>
@@ -29,6 +31,16 @@ pub view Score(circuit: Circuit) {
     </div>
     <Staff circuit={circuit}/>
   </section>
+}
+
+view Variations() {
+  <div class="variations" role="group" aria-label="Change the whole tune">
+    for variation in Variation.all {
+      <button class="small" data-tip={variation.tip} on.click={scribe.vary(variation)}>
+        {variation.label}
+      </button>
+    }
+  </div>
 }
 
 // A phone mustn't correct what's typed, as by curling top C's mark.

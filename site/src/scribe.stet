@@ -4,10 +4,10 @@ import ./circuits { Circuit }
 import ./editor
 import ./grid { Side }
 import ./line { line_of, written }
-import ./melody { Melody, melody_from, toggled }
+import ./melody { Melody, Variation, melody_from, toggled, varied }
 import ./player
 import ./studio
-import ./words { line_refusal }
+import ./words { line_refusal, range_refusal }
 
 pub live melody: Melody = match studio.scored {
   some(circuit) => melody_from(studio.maze, circuit.panels[0])
@@ -80,6 +80,15 @@ pub fn write_line() {
   }
 
   @draft = none
+  rewrite(changed)
+}
+
+pub fn vary(variation: Variation) {
+  changed = varied(@melody, variation, editor.chosen_chime.material) catch error {
+    @refusal = range_refusal(error)
+    return
+  }
+
   rewrite(changed)
 }
 

@@ -1,6 +1,7 @@
 import test_tabs { becomes_true, css, open_tab, wait }
 import ./grid
 import ./page_helpers { chime_at, click_at, lengths }
+import ./presets { Preset }
 import ./score_helpers {
   cell, chimes_in_score, grid_reads, open_score, reads, refusal, score_beats, tab_with_score,
   walked_beats, write,
@@ -12,10 +13,73 @@ import ./speaker_helpers { Silence, heard }
 
 with test_tabs
 
+test "each button changes the whole tune in one step, and keeps its materials and its visitor" {
+  tab = tab_with_score(12)
+  for (button, line) in [
+    ("Later", "GC.G.G.C.G.."),
+    ("Earlier", ".G.G.C.G..GC"),
+    ("Backward", "G..G.C.G.G.C"),
+    ("Higher", "D.A.A.D.A..A"),
+    ("Lower", "b.F.F.b.F..F"),
+  ] {
+    tab.click(button)
+    expect reads(tab) == line and chimes_in_score(tab, "wood") == 6 and walked_beats(tab) == "12"
+    if button == "Higher" { expect chime_at(tab, 25, 550) == "A♭" }
+    tab.click("Undo")
+    expect reads(tab) == "C.G.G.C.G..G" and tab.is_disabled("Undo")
+  }
+}
+
+test "a button that's refused, or changes nothing, makes no step" {
+  tab = tab_with_score(14)
+  for button in ["Earlier", "Later", "Backward", "Higher", "Lower", "Recast"] { tab.click(button) }
+  expect refusal(tab) == "" and tab.is_disabled("Undo")
+
+  tab.click(css(".tune:nth-child(6) .opener"))
+  tab.click("Lower")
+  expect refusal(tab) == "The low C on beat 1 can't go any lower."
+  expect reads(tab) == "c..G.g" and tab.is_disabled("Undo")
+}
+
+test "an unchanged note keeps its material, and the others take the chosen one" {
+  tab = tab_with_score(12)
+  tab.click("Gong")
+  tab.click("Write")
+  expect chimes_in_score(tab, "wood") == 6 and tab.is_disabled("Undo")
+
+  write(tab, "C.G.A. | C.G..G")
+  expect tab.is_visible("Beat 5, high A♭, gong") and chimes_in_score(tab, "wood") == 5
+  tab.click(cell(1, "high C"))
+  expect tab.is_visible("Beat 1, high C, gong")
+  tab.click(cell(1, "high C"))
+  tab.click("Recast")
+  expect reads(tab) == "..G.A.C.G..G" and chimes_in_score(tab, "gong") == 5
+
+  for _ in 0..4 { tab.click("Undo") }
+  expect tab.is_disabled("Undo") and tab.stored(:local, "song") == encode(Preset.thread.song())
+}
+
+test "a change in a shared maze's score makes it your own, and leaves the score open" {
+  tab = open_tab("/#{encode(Preset.seikilos.song())}")
+  open_score(tab, 12)
+  tab.click("Gong")
+  tab.click("Recast")
+  expect tab.stored(:local, "song") is none
+
+  tab.click("Later")
+  expect reads(tab) == ".C.....g...." and tab.address() == "/"
+  tab.reload()
+  open_score(tab, 12)
+  expect reads(tab) == ".C.....g...."
+}
+
 test "a short line ends in rests or repeats, and an empty one clears the tune" {
   tab = tab_with_score(14)
   write(tab, "CDE | g.C'")
   expect reads(tab) == "CDEg.C'........" and chimes_in_score(tab, "bronze") == 5
+  tab.click("Higher")
+  expect refusal(tab) == "The top C on beat 6 can't go any higher."
+  expect reads(tab) == "CDEg.C'........"
 
   tab.click("Repeat to fill")
   write(tab, "CDE | g.C'")
@@ -55,8 +119,8 @@ test "what's typed outlasts edits and beats, until Escape or another score" {
   tab.type("Line", "abc")
   tab.click(cell(2, "low D"))
   tab.click("Play one beat")
+  tab.click("Later")
   tab.click("Undo")
-  tab.click("Redo")
   open_score(tab, 12)
   expect tab.value("Line") == "abc"
 

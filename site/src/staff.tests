@@ -65,7 +65,9 @@ fn press_keys(tab: BrowserTab, keys: Str) {
 test "a score can be opened and written by keys alone, and Tab stops in its grid just once" {
   tab = open_tab("/")
   tab.press_in("Open the score of the tune of 14 beats", "enter")
-  press_keys(tab, "tab tab tab tab tab")
+  tab.press("tab")
+  expect tab.is_focused("Earlier")
+  for _ in 0..10 { tab.press("tab") }
   expect is_lit(tab, 750, 475)
   press_keys(tab, "left enter right up space pagedown down down enter end right enter")
   press_keys(tab, "pageup enter home up up up up up up up up up enter")

@@ -2,6 +2,7 @@
 import ./chime { Chime, Mode }
 import ./hand { Tool }
 import ./line { LineError }
+import ./melody { RangeError }
 import ./piece { Edit, Piece, edited, max_visitors, preview }
 import ./song { Song }
 
@@ -64,5 +65,12 @@ pub fn line_refusal(error: LineError, line: Str, tune_beats: Int) -> Text {
       "I can't read “{stray}” there. Use cdefgab, CDEFGAB, C' and dots."
     }
     :too_long(beats) => "That line has {beats} beats, and this tune has only {tune_beats}."
+  }
+}
+
+pub fn range_refusal(error: RangeError) -> Text {
+  match error {
+    :too_high(beat) => "The top C on beat {beat + 1} can't go any higher."
+    :too_low(beat) => "The low C on beat {beat + 1} can't go any lower."
   }
 }
