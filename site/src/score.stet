@@ -15,7 +15,7 @@ pub view Score(circuit: Circuit) {
     tabindex="-1"
     aria-label="Score"
   >
-    <header>
+    <header id="score-top">
       <h2>"A tune of {circuit.beats()} beats"</h2>
       <Variations/>
       <button class="icon ghost small" aria-label="Close the score" on.click={scribe.close()}>

@@ -87,11 +87,15 @@ fn expect_maze_in_view(tab: BrowserTab, height: Int) {
 }
 
 test "the maze stays in view and usable beside a score, in any window" {
+  set_time_limit(120s)
   (width, height) = each((340, 640), (390, 800), (844, 390), (820, 1180), (1280, 720))
   tab = open_tab("/")
   tab.resize(width, height)
   open_score(tab, 48)
   expect_maze_in_view(tab, height)
+  top = tab.bounding_box(css("#score-top"))
+  expect 0.0 <= top.y <= F64(height) - top.height
+    and not top.overlaps(tab.bounding_box(css("#maze")))
 
   for cell in ["#cell-0-14", "#cell-47-0"] {
     tab.hover(css(cell))

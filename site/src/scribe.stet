@@ -47,8 +47,8 @@ pub fn open(circuit: Circuit) {
     set_draft(none)
   }
 
-  Window.scroll_into_view("score")
   Window.focus("score")
+  Window.scroll_into_view("score-top")
 }
 
 pub fn close() {
