@@ -1,2 +1,2 @@
 .help { --column-width: 13rem; width: min(48rem, 100vw - 2rem); max-width: none }
-h2, p { margin: 0 }
+h2, h3, p { margin: 0 }
