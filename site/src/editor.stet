@@ -29,7 +29,7 @@ pub live intent = if @report is none {
 
 pub live speech = match (@report, @intent) {
   (some(report), _) => "Done. {report}"
-  (none, some(change)) => describe(change, studio.song.piece, studio.mode)
+  (none, some(change)) => describe(change, studio.song.piece, studio.mode, :coming)
   (none, none) if @hand.is_dragging() => "Letting go here changes nothing."
   (none, none) => advice(@hand.tool, not studio.maze.walls.is_empty(), studio.song.piece.is_full())
 }
@@ -118,7 +118,7 @@ fn release() {
 }
 
 fn make(change: Edit) {
-  @report = describe(change, studio.song.piece, studio.mode)
+  @report = describe(change, studio.song.piece, studio.mode, :done)
   studio.apply(change)
   if change is :hang(_, chime) and not player.is_playing { player.try_out(chime) }
 }

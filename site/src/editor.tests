@@ -17,7 +17,7 @@ test "the split that's previewed is the one that a click makes" {
   expect wall_count(tab) == first_maze_walls
 
   click_at(tab, 350, 300)
-  expect said(tab) == "Done. A wall here splits a tune of 48 beats into 44 and 6."
+  expect said(tab) == "Done. The new wall split a tune of 48 beats into 44 and 6."
   expect has_wall(tab, "M300 300 L400 300")
   expect tab.count(css(".thread")) == 8 and tab.count(css(".coming-thread")) == 0
   for (hue, path) in promised {
@@ -39,7 +39,7 @@ test "a visitor whose wall is removed steps to the nearest one" {
   expect visitors_at(tab, 675, 350) == 1
   click_at(tab, 700, 350)
   expect said(tab)
-    == "Done. Removing this wall joins tunes of 6 and 6 beats into 10. 1 visitor moves to the nearest wall."
+    == "Done. Removing that wall joined tunes of 6 and 6 beats into 10. 1 visitor moved to the nearest wall."
   expect visitors_at(tab, 750, 325) == 1 and tab.count(css(".visitor")) == 6
 }
 
@@ -79,7 +79,7 @@ test "a run of walls counts only the new ones" {
   point(tab, 800, 400)
   point(tab, 800, 500)
   tab.pointer_up()
-  expect said(tab) == "Done. A run of 2 walls joins tunes of 48, 14 and 6 beats into 72."
+  expect said(tab) == "Done. The run of 2 walls joined tunes of 48, 14 and 6 beats into 72."
   expect wall_count(tab) == first_maze_walls + 2
 }
 

@@ -55,14 +55,21 @@ fn Forecast.effect(self) -> Effect {
   if @lost.size > @gained.size { :joins } else { :reshapes }
 }
 
+// Whether a change is still to come, or has been made.
+pub type Tense = coming | done
+
+pub fn Tense.pick(self, coming: Str, done: Str) -> Text {
+  if self == :coming { coming } else { done }
+}
+
 // The end of a sentence, such as "splits a tune of 14 beats into 12 and 4".
-pub fn Forecast.in_words(self) -> Text {
+pub fn Forecast.in_words(self, tense: Tense) -> Text {
   match @effect() {
-    :starts => "starts {tunes_of(@gained)}"
-    :ends => "ends {tunes_of(@lost)}"
-    :splits => "splits {tunes_of(@lost)} into {listed(@gained)}"
-    :joins => "joins {tunes_of(@lost)} into {listed(@gained)}"
-    :reshapes => "turns {tunes_of(@lost)} into {listed(@gained)}"
+    :starts => "{tense.pick("starts", "started")} {tunes_of(@gained)}"
+    :ends => "{tense.pick("ends", "ended")} {tunes_of(@lost)}"
+    :splits => "{tense.pick("splits", "split")} {tunes_of(@lost)} into {listed(@gained)}"
+    :joins => "{tense.pick("joins", "joined")} {tunes_of(@lost)} into {listed(@gained)}"
+    :reshapes => "{tense.pick("turns", "turned")} {tunes_of(@lost)} into {listed(@gained)}"
   }
 }
 

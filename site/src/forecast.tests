@@ -4,7 +4,7 @@ import ./maze { Wall }
 
 fn words(before: [Gap], after: [Gap]) -> (Text, Text) {
   forecast = compare(maze_of(before), maze_of(after))
-  (forecast.in_words(), forecast.in_short())
+  (forecast.in_words(:coming), forecast.in_short())
 }
 
 test "a wall on its own starts or ends a tune, and leaves the others out of it" {

@@ -62,7 +62,7 @@ test "a visitor outlasts the last wall, and goes to the next one that's built" {
   tab.click("Invite a visitor to the tune of 2 beats")
   click_at(tab, 150, 300)
   expect said(tab)
-    == "Done. Removing this wall ends a tune of 2 beats. 1 visitor waits for a new wall."
+    == "Done. Removing that wall ended a tune of 2 beats. 1 visitor is waiting for a new wall."
   tab.click("Play one beat")
   expect visitors_at(tab, 150, 275) == 1
   click_at(tab, 600, 350)

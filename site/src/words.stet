@@ -1,5 +1,6 @@
 // What the minotaur says.
 import ./chime { Chime, Mode }
+import ./forecast { Tense }
 import ./hand { Tool }
 import ./line { LineError }
 import ./melody { RangeError }
@@ -15,37 +16,55 @@ pub table advice(tool: Tool, has_walls: Bool, is_full: Bool) -> Text {
   :visitors | true  | true  => "My maze holds only {max_visitors} visitors. Click one to send them home."
 }
 
-// What an edit would do to this piece.
-pub fn describe(change: Edit, piece: Piece, mode: Mode) -> Text {
+// What an edit would do to this piece, or what it did to it.
+pub fn describe(change: Edit, piece: Piece, mode: Mode, tense: Tense) -> Text {
   match change {
     :build(gaps) => {
       count = gaps.count(gap => not piece.maze.walls.has(gap))
-      wall_news(if count == 1 { "A wall here" } else { "A run of {count} walls" }, change, piece)
+      subject = if count == 1 {
+        tense.pick("A wall here", "The new wall")
+      } else {
+        "{tense.pick("A", "The")} run of {count} walls"
+      }
+
+      wall_news(subject, change, piece, tense)
     }
-    :remove(_) => wall_news("Removing this wall", change, piece)
-    :move_wall(_, _) => wall_news("Moving the wall here", change, piece)
+    :remove(_) =>
+      wall_news(tense.pick("Removing this wall", "Removing that wall"), change, piece, tense)
+    :move_wall(_, _) =>
+      wall_news(tense.pick("Moving the wall here", "Moving that wall"), change, piece, tense)
     :hang(side, chime) => match piece.maze.chime_on(side) {
-      some(other) => "The {name(chime, mode)} replaces the {name(other, mode)}."
-      none => "The {name(chime, mode)} goes on this panel."
+      some(other) =>
+        "The {name(chime, mode)} {tense.pick("replaces", "replaced")} the {name(other, mode)}."
+      none => "The {name(chime, mode)} {tense.pick("goes", "went")} on this panel."
     }
-    :take_down(_) => "This chime comes down."
-    :move_chime(_, to) if piece.maze.chime_on(to) is none => "The chime moves to this panel."
-    :move_chime(_, _) => "The two chimes change places."
-    :invite(_) => "A new visitor starts here."
-    :dismiss(_) => "This visitor goes home."
+    :take_down(_) => tense.pick("This chime comes down.", "That chime came down.")
+    :move_chime(_, to) if piece.maze.chime_on(to) is none =>
+      "The chime {tense.pick("moves", "moved")} to this panel."
+    :move_chime(_, _) => "The two chimes {tense.pick("change", "changed")} places."
+    :invite(_) => "A new visitor {tense.pick("starts", "started")} here."
+    :dismiss(_) => tense.pick("This visitor goes home.", "That visitor went home.")
   }
 }
 
-fn wall_news(subject: Str, change: Edit, piece: Piece) -> Text {
-  news = "{subject} {preview(piece.maze, change).in_words()}."
+fn wall_news(subject: Str, change: Edit, piece: Piece, tense: Tense) -> Text {
+  news = "{subject} {preview(piece.maze, change).in_words(tense)}."
   after = edited(piece.maze, change)
   displaced = piece.visitors.count(visitor => not after.has(visitor))
   if displaced == 0 { return news }
   if after.walls.is_empty() {
-    return "{news} {displaced.with_noun("visitor waits", "visitors wait")} for a new wall."
+    wait = tense.pick(
+      displaced.with_noun("visitor waits", "visitors wait"),
+      displaced.with_noun("visitor is waiting", "visitors are waiting"),
+    )
+    return "{news} {wait} for a new wall."
   }
 
-  "{news} {displaced.with_noun("visitor moves", "visitors move")} to the nearest wall."
+  move = tense.pick(
+    displaced.with_noun("visitor moves", "visitors move"),
+    displaced.with_noun("visitor moved", "visitors moved"),
+  )
+  "{news} {move} to the nearest wall."
 }
 
 // Songs have no titles, so this tells them apart, as in "12 walls and 5 chimes, at 200".
