@@ -2,9 +2,9 @@
 import ./editor
 import ./figures { VisitorFigure }
 import ./forecast { Forecast }
-import ./grid { Gap }
+import ./label { label_area }
 import ./piece { edited, preview }
-import ./shapes { circuit_path, gap_point, hue, is_pale, margin, side_pose, wall_path }
+import ./shapes { circuit_path, hue, is_pale, side_pose, wall_path }
 import ./studio
 
 // The maze as it would be.
@@ -58,18 +58,11 @@ pub view Verdict() {
   side = editor.hand.over else return
 
   if @forecast.lost.is_empty() and @forecast.gained.is_empty() { return }
-  <Label gap={side.gap} text={@forecast.in_short()}/>
-}
 
-// It goes above the gap where there's room, and is kept inside the picture.
-view Label(gap: Gap, text: Str) {
-  middle = gap_point(gap)
-  width = min(F64(text.char_count()) * 10.5 + 28.0, shapes.picture_width)
-  left = (middle.x - width / 2.0).clamp(-margin, shapes.picture_width - margin - width)
-  top = if middle.y < 100.0 { middle.y + 65.0 } else { middle.y - 101.0 }
+  area = label_area(side.gap, @forecast)
 
-  <g class="verdict" transform="translate({left} {top})">
-    <rect width={width} height="36" rx="18"/>
-    <text x={width / 2.0} y="25">{text}</text>
+  <g class="verdict" transform="translate({area.left} {area.top})">
+    <rect width={area.width} height={area.height} rx="18"/>
+    <text x={area.width / 2.0} y="25">{@forecast.in_short()}</text>
   </g>
 }

@@ -59,6 +59,14 @@ test "a new wall's split is drawn as it turns out" {
   try_gesture([(250, 300)], "Split 48 → 26 + 24", "26 24 24 20 14 12 6 6")
 }
 
+test "the label leaves the small tune in the middle of the spiral in view" {
+  tab = open_tab("/")
+  point(tab, 350, 300)
+  small_tune = tab.bounding_box(css(".coming-thread[style*=' 79;']"))
+  expect tab.texts(css(".verdict")) == ["Split 48 → 44 + 6"]
+  expect not tab.bounding_box(css(".verdict")).overlaps(small_tune)
+}
+
 test "a new wall's join is drawn as it turns out" {
   try_gesture([(450, 0)], "Join 24 + 20 → 46", "48 46 14 12 6 6")
 }
