@@ -12,9 +12,9 @@
 
 body { min-height: 100dvh; background: var(--night) url(/meander.svg) repeat-x top / auto 18px }
 
-/* An element that sets --hue to a circuit's gets that circuit's color. */
-.tinted { --tune: oklch(0.68 0.17 var(--hue)) }
-.tinted.pale { --tune: oklch(0.88 0.1 var(--hue)) }
+/* An element that sets --hue and --lightness to a circuit's gets that circuit's color. A screen
+   can't show a light color as vividly as a deep one. */
+.tinted { --tune: oklch(calc(var(--lightness) / 100) calc(0.4 - var(--lightness) / 300) var(--hue)) }
 
 /* While the maze is pinned above a score, whatever is scrolled to has to come out below it. */
 @media (max-width: 56rem) and (orientation: portrait) {

@@ -8,7 +8,9 @@ import ./keys
 import ./maze { Maze }
 import ./preview
 import ./scribe
-import ./shapes { circuit_path, hue, is_pale, margin, post_point, side_point, side_pose, wall_path }
+import ./shapes {
+  circuit_path, hue, lightness, margin, post_point, side_point, side_pose, wall_path,
+}
 import ./studio
 import ./tunes
 
@@ -64,7 +66,7 @@ view Thread(circuit: Circuit) {
     class.silent={@is_silent}
     class.going={@is_going}
     class.aside={@is_aside}
-    class.pale={is_pale(circuit.beats())}
+    style.--lightness={lightness(circuit.beats())}
     style.--hue={hue(circuit.beats())}
   >
     <path class="glow" d={@path}/>

@@ -17,6 +17,7 @@ test "circuits have the same color just when they have the same length" {
   counts = [283, 216, 197, 159, 143, 79].map(hue => tab.count(css(".thread[style*=' {hue};']")))
   expect counts == [1, 1, 1, 1, 1, 2]
 
-  // Those of 14, 6 and 6 are pale.
-  expect tab.count(css(".thread.pale")) == 3
+  // Those of 48 and 24 are deep, those of 20 and 12 light, and those of 14, 6 and 6 in between.
+  shades = [61, 82, 71].map(shade => tab.count(css(".thread[style*='lightness: {shade};']")))
+  expect shades == [2, 2, 3]
 }

@@ -2,7 +2,7 @@
 import ./figures { VisitorFigure }
 import ./grid { Side }
 import ./player
-import ./shapes { Pose, hue, is_pale, pose_between, side_point, side_pose }
+import ./shapes { Pose, hue, lightness, pose_between, side_point, side_pose }
 import ./studio
 
 pub view Crowd() {
@@ -23,7 +23,7 @@ view Visitor(side: Side, ahead: Int) {
 
   <g
     class="visitor tinted"
-    class.pale={is_pale(@panels.size)}
+    style.--lightness={lightness(@panels.size)}
     style.--hue={hue(@panels.size)}
     transform="translate({@pose.at.x.to_fixed(1)} {@pose.at.y.to_fixed(1)})"
   >

@@ -4,7 +4,7 @@ import ./figures { VisitorFigure }
 import ./forecast { Forecast }
 import ./label { label_area }
 import ./piece { edited, preview }
-import ./shapes { circuit_path, hue, is_pale, side_pose, wall_path }
+import ./shapes { circuit_path, hue, lightness, side_pose, wall_path }
 import ./studio
 
 // The maze as it would be.
@@ -24,7 +24,7 @@ pub view ComingWalls() {
     path = circuit_path(circuit)
     <g
       class="coming-thread tinted"
-      class.pale={is_pale(circuit.beats())}
+      style.--lightness={lightness(circuit.beats())}
       style.--hue={hue(circuit.beats())}
     >
       <path class="glow" d={path}/>

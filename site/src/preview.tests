@@ -18,10 +18,8 @@ fn attribute(tab: BrowserTab, selector: Str, name: Str) -> Text {
 
 // The color and the path of each.
 fn threads(tab: BrowserTab, selector: Str) -> List<Text> {
-  one_by_one(tab, selector).map(thread => {
-    is_pale = tab.count(css("{thread}.pale")) == 1
-    "{attribute(tab, thread, "style")} {is_pale} {attribute(tab, "{thread} .line", "d")}"
-  })
+  one_by_one(tab, selector)
+    .map(thread => "{attribute(tab, thread, "style")} {attribute(tab, "{thread} .line", "d")}")
 }
 
 fn walls(tab: BrowserTab, selector: Str) -> List<Text> {

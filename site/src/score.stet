@@ -3,14 +3,14 @@ import icons { Icon }
 import ./circuits { Circuit }
 import ./melody { Variation }
 import ./scribe
-import ./shapes { hue, is_pale }
+import ./shapes { hue, lightness }
 import ./staff { Staff }
 
 pub view Score(circuit: Circuit) {
   <section
     id="score"
     class="tinted"
-    class.pale={is_pale(circuit.beats())}
+    style.--lightness={lightness(circuit.beats())}
     style.--hue={hue(circuit.beats())}
     tabindex="-1"
     aria-label="Score"

@@ -129,6 +129,6 @@ pub fn circuit_path(circuit: Circuit) -> Text {
 // shortest to magenta for the longest, and changes fastest among the lengths that are common.
 pub fn hue(beats: Int) -> Int { 15 + 385 * (beats - 2) / (beats + 18) }
 
-// Lengths are always even, and neighboring ones have nearly the same hue. So every other one is
-// pale.
-pub fn is_pale(beats: Int) -> Bool { beats % 4 == 2 }
+// Lengths are always even, and neighboring ones have nearly the same hue. So they take turns at
+// four shades, which are given in percent.
+pub fn lightness(beats: Int) -> Int { [61, 92, 82, 71][beats / 2 % 4] }

@@ -37,7 +37,17 @@ test "longer circuits are further along the rainbow, which never wraps round" {
 
 test "no two lengths that a circuit can have share a color" {
   lengths = List.filled_by(69, i => 2 * (i + 1))
-  expect Set.of(lengths.map(beats => (hue(beats), is_pale(beats)))).size == lengths.size
+  expect Set.of(lengths.map(beats => (hue(beats), lightness(beats)))).size == lengths.size
+}
+
+expect (lightness(44) - lightness(48)).abs() >= 20
+
+test "lengths within six beats of each other differ plainly in shade" {
+  for beats in 2..=138 by 2 {
+    for more in [2, 4, 6] {
+      expect (lightness(beats) - lightness(beats + more)).abs() >= 10
+    }
+  }
 }
 
 test "pointing at a chime finds its side" (side: Side) {

@@ -4,7 +4,7 @@ import ./chime { highest_pitch }
 import ./circuits { Circuit, repeat_length }
 import ./preview
 import ./scribe
-import ./shapes { hue, is_pale }
+import ./shapes { hue, lightness }
 import ./studio
 
 // The circuit whose row is under the pointer, or has the focus. The maze lights it up.
@@ -40,7 +40,7 @@ view Tune(circuit: Circuit) {
 
   <li
     class="tune tinted"
-    class.pale={is_pale(@beats)}
+    style.--lightness={lightness(@beats)}
     class.silent={@walkers.is_empty()}
     class.going={preview.forecast.lost.has(circuit)}
     style.--hue={hue(@beats)}
