@@ -11,6 +11,8 @@ main { display: flex; justify-content: center; gap: 1.25rem }
 /* A swipe on the maze lays walls, so the window must have room left to scroll by. */
 .stage { max-width: calc((100svh - 4rem) * 1010 / 710) }
 
+.board { container-type: inline-size }
+
 .host { display: flex; align-items: center; gap: 0.75rem; min-height: 4.25rem; margin-top: 0.5rem }
 .speech { margin: 0; color: #f4e6d2; font-size: 1.05rem; line-height: 1.35 }
 

@@ -27,3 +27,8 @@ path { fill: none; stroke-linecap: round; stroke-linejoin: round }
 
 .chime.going { opacity: 0.35 }
 .hook { fill: var(--floor); stroke: #f4d9b8; stroke-width: 2 }
+
+/* In a small maze, a chime is as large as a corner has room for, and its letter fills it. */
+@container (max-width: 36rem) {
+  .chime > :global(.figure) { --letter-size: 22px; scale: 1.35 }
+}

@@ -1,4 +1,6 @@
 import test_tabs { css, open_tab }
+import ./page_helpers { chime_at, click_at }
+import ./score_helpers { open_score }
 
 with test_tabs
 
@@ -20,4 +22,22 @@ test "circuits have the same color just when they have the same length" {
   // Those of 48 and 24 are deep, those of 20 and 12 light, and those of 14, 6 and 6 in between.
   shades = [61, 82, 71].map(shade => tab.count(css(".thread[style*='lightness: {shade};']")))
   expect shades == [2, 2, 3]
+}
+
+test "a chime shows its octave" {
+  tab = open_tab("/")
+  tab.click("top C")
+  click_at(tab, 850, 275)
+  expect [chime_at(tab, 750, 275), chime_at(tab, 50, -25), chime_at(tab, 850, 275)]
+    == ["c", "C", "C'"]
+  expect tab.count(css(".chime[transform='translate(750 275)'] .low")) == 1
+  expect tab.count(css(".chime[transform='translate(50 -25)'] .low")) == 0
+}
+
+// A line of text that's 12 pixels high has letters of about 11.
+test "a chime's letter can be read on a phone, with or without a score open" {
+  tab = open_tab("/")
+  tab.resize(390, 800)
+  if each(false, true) { open_score(tab, 12) }
+  expect tab.bounding_boxes(css(".chime .letter")).all(letter => letter.height.round() >= 12.0)
 }

@@ -35,6 +35,15 @@ pub fn Mode.letter(self, pitch: Pitch) -> Text {
   letters[pitch % 7] + if @flattens(pitch) { "♭" } else { "" }
 }
 
+// The note as a line spells it, with its flat: "e♭" is low, "E♭" is high, and "C'" is the top.
+pub fn Mode.spelling(self, pitch: Pitch) -> Text {
+  letter = @letter(pitch)
+  if is_low(pitch) { return letter.lower_ascii() }
+  if pitch == highest_pitch { "{letter}'" } else { letter }
+}
+
+pub fn is_low(pitch: Pitch) -> Bool { pitch < 7 }
+
 // A name that tells the octaves apart, such as "low E♭".
 pub fn Mode.note_name(self, pitch: Pitch) -> Text {
   octave = ["low", "high", "top"][pitch / 7]

@@ -14,6 +14,7 @@ fn scale(mode: Mode) -> Text { List.filled_by(7, pitch => mode.letter(pitch)).jo
 expect scale(:ionian) == "C D E F G A B"
 expect scale(:dorian) == "C D E♭ F G A B♭"
 expect scale(:phrygian) == "C D♭ E♭ F G A♭ B♭"
+expect [0, 6, 7, 13, 14].map(pitch => Mode.dorian.spelling(pitch)) == ["c", "b♭", "C", "B♭", "C'"]
 expect Mode.dorian.note_name(6) == "low B♭"
 expect Mode.dorian.note_name(7) == "high C"
 

@@ -1,5 +1,5 @@
 // The page's drawings of a chime, a visitor and the minotaur.
-import ./chime { Chime, Material, Mode }
+import ./chime { Chime, Material, Mode, is_low }
 
 table outline(material: Material) -> Str {
   :bronze => "M-15 12 Q-11 8 -11 -2 A11 12 0 0 1 11 -2 Q11 8 15 12 Z"
@@ -9,10 +9,12 @@ table outline(material: Material) -> Str {
   :drum   => "M-15 -11 H15 Q15 8 7 13 H-7 Q-15 8 -15 -11 Z"
 }
 
-// It's centered on the origin.
+// It's centered on the origin. A low chime is dark, since a small c looks much like a capital.
 pub view ChimeFigure(chime: Chime, mode: Mode) {
-  <path class="casting material-{chime.material.name}" d={outline(chime.material)}/>
-  <text class="letter" y="5">{mode.letter(chime.pitch)}</text>
+  <g class="figure material-{chime.material.name}" class.low={is_low(chime.pitch)}>
+    <path class="casting" d={outline(chime.material)}/>
+    <text class="letter" y="6">{mode.spelling(chime.pitch)}</text>
+  </g>
 }
 
 // A visitor from above, who faces east and holds their right hand out to the wall.

@@ -15,7 +15,7 @@ pub view HelpDialog(on.close) {
       <div class="columns">
         <div class="stack wide">
           <p>
-            "My visitors keep their right hand on the wall. They pass one panel on each beat, and ring whatever I've hung there. Every wall has two panels, one on each side."
+            "My visitors keep their right hand on the wall. They pass one panel on each beat, and ring whatever I've hung there. Every wall has two panels, one on each side. A low chime is dark, with a small letter, and a high one is bright, with a capital."
           </p>
           <p>
             "Sooner or later they're back where they began, and that circuit is a tune. Short tunes are red and gold, and long ones blue and violet. A dotted one has no visitor, so it's silent."

@@ -143,7 +143,7 @@ test "writing inside a room leaves the tune on the other side of its walls alone
   tab.click(css(".tune:last-child .opener"))
   write(tab, "cdefga")
   expect [chime_at(tab, 750, 325), chime_at(tab, 725, 350), chime_at(tab, 850, 325)]
-    == ["C", "D", "A♭"]
+    == ["c", "d", "a♭"]
   tab.click(css(".tune:nth-child(6) .opener"))
   expect reads(tab) == "c..G.g" and chimes_in_score(tab, "drum") == 3
 }
@@ -210,7 +210,7 @@ test "the longest tune can be filled, and its last chime reached on a phone" {
   open_score(tab, 138)
   tab.click("Repeat to fill")
   write(tab, "cdefgab")
-  expect tab.count(css(".chime")) == 138 and chime_at(tab, -25, 50) == "G"
+  expect tab.count(css(".chime")) == 138 and chime_at(tab, -25, 50) == "g"
 
   tab.scroll_by(css("#staff"), 4000.0, 0.0)
   last = tab.bounding_box(cell(138, "low G"))

@@ -13,7 +13,7 @@ test "each side of a wall takes a chime of its own, and a second click takes it 
   click_at(tab, 750, 625)
   expect said(tab) == "Done. The bronze high E♭ went on this panel."
   tab.hover("Play")
-  expect chime_at(tab, 750, 575) == "D" and chime_at(tab, 750, 625) == "E♭"
+  expect chime_at(tab, 750, 575) == "d" and chime_at(tab, 750, 625) == "E♭"
 
   click_at(tab, 750, 575)
   expect said(tab) == "Done. The bronze high E♭ replaced the bronze low D."
