@@ -12,6 +12,10 @@ h2::before { content: ""; display: inline-block; width: 0.8rem; height: 0.8rem; 
 
 form { display: flex; flex-flow: row wrap; align-items: center; gap: 0.4rem 0.5rem; max-width: none }
 .notes { flex: 1 1 14rem; width: auto; min-width: 0; font-family: ui-monospace, monospace; font-size: 1rem; font-variant-ligatures: none }
+
+/* An ellipsis would read as three rests. */
+.notes { text-overflow: clip }
+
 label { white-space: nowrap }
 
 /* A refusal takes the hint's place, so that the grid doesn't move as it comes and goes. */

@@ -18,7 +18,11 @@ pub view Score(circuit: Circuit) {
     <header id="score-top">
       <h2>"A tune of {circuit.beats()} beats"</h2>
       <Variations/>
-      <button class="icon ghost small" aria-label="Close the score" on.click={scribe.close()}>
+      <button
+        class="icon ghost small"
+        aria-label="Close the score"
+        on.click={scribe.close(event.click_count == 0)}
+      >
         <Icon name={icons.x}/>
       </button>
     </header>

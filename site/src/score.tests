@@ -24,8 +24,20 @@ test "one score is open at a time, with its notes, their materials and its visit
   tab.click("Play one beat")
   expect walked_beats(tab) == "1" and tab.count(css("#staff .walked")) == 1
 
-  tab.click("Close the score")
+  tab.press_in("Close the score", "enter")
   expect score_beats(tab) == 0 and tab.is_focused("Open the score of the tune of 12 beats")
+}
+
+test "closing a score with the mouse doesn't leave the other tunes dim" {
+  tab = tab_with_score(12)
+  tab.click("Close the score")
+  tab.hover("Play")
+  expect score_beats(tab) == 0 and tab.count(css(".thread.aside")) == 0
+}
+
+test "nothing breaks under random use with a score open" {
+  set_time_limit(120s)
+  tab_with_score(12).run_random_steps(40)
 }
 
 test "a score follows a split and its Undo, and closes when its first wall is removed" {

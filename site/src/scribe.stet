@@ -51,10 +51,11 @@ pub fn open(circuit: Circuit) {
   Window.scroll_into_view("score-top")
 }
 
-pub fn close() {
+// The focus lights a tune up, so it only goes back to the list for someone who's using keys.
+pub fn close(is_by_key: Bool) {
   circuit = studio.scored else return
   studio.close_score()
-  Window.focus("open-score-{circuit.panels[0].number()}")
+  if is_by_key { Window.focus("open-score-{circuit.panels[0].number()}") }
 }
 
 pub fn point_at(beat: Int?) { @pointed = beat }
