@@ -14,9 +14,7 @@ pub fn melody_from(maze: Maze, start: Side) -> Melody {
   claim every beat, hanging in result { hanging == maze.chime_on(walked(maze, start, beat)) }
 
   lap = circuit_from(maze, start).panels
-  prove every beat in 0..lap.size { lap[beat] == walked(maze, start, beat) } by {
-    visitors.laps_repeat(maze, lap, beat)
-  }
+  prove every beat in 0..lap.size { lap[beat] == walked(maze, start, beat) }
 
   lap.map(side => maze.chime_on(side))
 }
