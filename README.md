@@ -33,7 +33,7 @@ The proofs are about the plain functions that hold the rules, for every maze. Th
 - Proved: each edit changes just the walls and chimes that it names, and a moved wall takes its chimes along. Building a wall, or moving a wall or a chime, never loses a chime or adds one (`piece.stet`).
 - Proved: a preview names exactly the circuits that end and begin between two mazes (`forecast.stet`), and making an edit ends and begins just those that its preview named (`piece.stet`).
 - Proved: pressing the button where the hand already points doesn't change the previewed edit, whatever the hand holds (`hand.stet`).
-- Only tested: which edit a gesture means, that a beat in the middle of a click doesn't change it, and the preview's words and drawing. `preview.tests` compares the drawing with the result for splits, joins, removals, dragged walls and runs, and for random edits to twelve mazes.
+- Only tested: which edit a gesture means, that a beat in the middle of a click doesn't change it, and the preview's words, its drawing and its label's place. `preview.tests` compares the drawing with the result for splits, joins, removals, dragged walls and runs, and for random edits to twelve mazes.
 
 **A visitor whose wall is removed moves to the nearest remaining one.**
 
@@ -45,6 +45,22 @@ The proofs are about the plain functions that hold the rules, for every maze. Th
 
 - Proved: the chimes struck on a beat are exactly those on the visitors' panels, once each (`piece.stet`).
 - Only tested: the pitch and timing of the notes that go to the speaker (`speaker.tests`), and the sound itself. `test/sound.mjs` records the built page in Chromium. It checks that each material is heard at its pitch and dies away, and that a tune's notes come from their side, within a quarter of a beat. `test/busy_sound.mjs` checks that the busiest mazes ring every chime with at most 250 sine waves at once, and that no notes pile up while the browser has stopped the sound. No test judges whether the chimes sound good.
+
+**The score is what's heard.**
+
+- Proved: a tune's melody has a beat for each panel, and each beat holds just what hangs where a visitor would be that many beats after the first (`melody.stet`). The tune that's found for a panel is a listed one that has it, and there's none only if its wall is gone (`circuits.stet`).
+- Only tested: the grid's drawing of that melody, its visitors, the lit panel, and when a score follows the walls or closes (`score.tests`, `staff.tests`).
+
+**Writing in a score changes only that tune's chimes.**
+
+- Proved: writing a melody puts each beat's chime or rest on its panel, and changes no wall, no visitor and no other panel (`piece.stet`). A cell hangs its chime, or takes that very one down, and changes no other beat (`melody.stet`).
+- Proved: a line is refused at its first stray character, or else if it has too many beats, and never otherwise. Each beat gets the line's note, its repeat or a rest. An unchanged note keeps its material, and the others take the chosen one (`line.stet`).
+- Only tested: the words of a refusal, how long a typed line stays, and that a change is one step of Undo, saved and shared (`scribe.tests`).
+
+**Writing a tune's own line back changes nothing, and none of the six buttons loses or adds a chime.**
+
+- Proved: a melody's own line is accepted and gives that melody, whatever the material, and with or without repeats (`line.stet`). Writing a tune's own melody leaves the piece as it was (`piece.stet`).
+- Proved: each button leaves as many chimes as there were, each on the beat, note and material that it should have. Only Higher with a top C, and Lower with a low C, are refused (`melody.stet`). The beat that the refusal names is only tested.
 
 **Undo and links keep the visitors' places.**
 
@@ -63,6 +79,9 @@ The keys are only tested too. The indexes and sums that aren't proved safe are c
 - A wall that's dragged counts as removed from its old place, so its visitors don't ride along.
 - If the last wall goes, the visitors wait where they are, and go to the next one that's built.
 - Undo and Redo don't count as removing walls. They put each visitor where they'd be by now in the restored maze, which keeps a round in step.
+- A preview's label goes as near to its gap as it can without covering a tune of up to 24 beats that it announces. If there's no such place, it covers as few of their panels as it can.
+- Hue goes by length, and lengths take turns at four shades, so any two within six beats differ in shade. Long tunes that are eight beats apart, such as 56 and 64, still look alike.
+- A chime is spelled as in a score's line, with its flat. A low one is also dark.
 - A click on a visitor means whoever was there when the button went down.
 - At most 48 notes ring at once, and the oldest is faded out to make room. If the browser stops the sound, as for a call, the visitors walk on in silence until Pause or Play wakes it.
 - The page opens with the maze that was changed last, in any tab. A shared maze replaces it only once you change something, and Back shows yours again.
@@ -70,6 +89,7 @@ The keys are only tested too. The indexes and sums that aren't proved safe are c
 
 In a score:
 
+- The maze is beside it, or on a phone is pinned above it. In the grid, the arrows, Home, End, Page Up and Page Down move, and Enter or Space clicks.
 - Beat 1 is the tune's first panel in reading order. After each change of walls, the score goes with the panel that was beat 1 just before it. So if a join gives it a new beat 1, Undo leaves it with the tune that has that one.
 - It closes when that panel's wall is gone, even by Undo or Redo, and when Mazes, a link or Back opens another maze. Undoing or redoing such an opening counts as a change of walls.
 - The line is shown in groups of four beats. Spaces and bars mean nothing even inside a note, so `C '` is top C, and a line of nothing else is empty.
@@ -83,9 +103,9 @@ It's all in site/src, apart from the scripts in test/. site/src/proofs has the l
 
 | Layer | Files |
 |-|-|
-| Rules, with no state | `grid`, `chime`, `maze`, `circuits`, `forecast`, `visitors`, `piece`, `song`, `shelf` |
-| Other plain functions | `hand` (gestures), `shapes`, `words`, `voices`, `presets`, `song_code` |
-| State and effects | `studio`, `player`, `editor`, `keys`, `speaker`, `saving` |
-| Views | `app`, `board`, `preview`, `crowd`, `figures`, `tunes`, `toolbox`, `controls`, `sharing`, `help` |
+| Rules, with no state | `grid`, `chime`, `maze`, `circuits`, `forecast`, `visitors`, `melody`, `line`, `piece`, `song`, `shelf` |
+| Other plain functions | `hand` (gestures), `shapes`, `label`, `words`, `voices`, `presets`, `song_code` |
+| State and effects | `studio`, `player`, `editor`, `scribe` (the open score), `keys`, `speaker`, `saving` |
+| Views | `app`, `board`, `preview`, `crowd`, `figures`, `tunes`, `score`, `staff` (its grid), `toolbox`, `controls`, `sharing`, `help` |
 
-It uses Stet's look, icons, menus, dialogs, toasts, tooltips, shortcuts, storage and extra/undo. It leaves out extra/zoomable, whose drag and arrow keys would fight those that move walls; extra/data_table, since the tunes are a short list with nothing to sort or filter; and tabs, since the tools have no panels of their own.
+It uses Stet's look, icons, menus, dialogs, toasts, tooltips, shortcuts, storage and extra/undo. It leaves out extra/zoomable, whose drag and arrow keys would fight those that move walls; extra/data_table, since the tunes are a short list with nothing to sort or filter; its grid, which edits records' fields as text, where a score's cells are switches in as many columns as there are beats; widgets/list_keys, which moves along only one axis; extra/panes, since on a phone the score scrolls with the page under the maze; and tabs, since the tools have no panels of their own.
