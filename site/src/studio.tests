@@ -14,7 +14,7 @@ test "Undo brings back a wall, its chime and its visitor, and doesn't rewind the
   tab.click("Play one beat")
 
   tab.click("Undo")
-  expect lengths(tab) == first_maze_lengths and chime_at(tab, 675, 350) == "G"
+  expect lengths(tab) == first_maze_lengths and chime_at(tab, 675, 350) == "g"
   expect visitors_at(tab, 850, 275) == 1 and visitors_at(tab, 150, -25) == 1
   expect tab.is_disabled("Undo")
 
