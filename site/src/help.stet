@@ -40,7 +40,13 @@ view ScoreHelp() {
     "The pencil beside a tune opens its score, with a row for each note and a column for each beat. Point at a column, and I'll light its panel. Click a cell to hang that note in the chosen material, and again to take it down."
   </p>
   <p>
-    "Or type the tune in its line: "<code>"cdefgab"</code>" for the low notes, "<code>"CDEFGAB"</code>" for the high, "<code>"C'"</code>" for top C, and a dot for a rest. The tuning supplies the flats, and spaces and | mean nothing. Write, or Enter, replaces the whole tune, and Escape drops what you've typed. A short line ends in rests, unless Repeat to fill is on. A note that you leave as it is keeps its material."
+    "Or type the tune in its line: "
+    <code>"cdefgab"</code>
+    " for the low notes, "
+    <code>"CDEFGAB"</code>
+    " for the high, "
+    <code>"C'"</code>
+    " for top C, and a dot for a rest. The tuning supplies the flats, and spaces and | mean nothing. Write, or Enter, replaces the whole tune, and Escape drops what you've typed. A short line ends in rests, unless Repeat to fill is on. A note that you leave as it is keeps its material."
   </p>
   <p>
     "Earlier and Later move every chime one beat, and Backward reverses them. Higher and Lower move every note one row. Recast gives every chime the chosen material."

@@ -33,12 +33,12 @@ pub fn toggled(melody: Melody, beat: Int, chime: Chime) -> Melody {
 
 // What can be done to a whole tune at once.
 pub table Variation | label: Str | tip: Str {
-  earlier  | "Earlier"  | "Move every chime a beat earlier"
-  later    | "Later"    | "Move every chime a beat later"
-  backward | "Backward" | "Reverse the beats"
-  higher   | "Higher"   | "Move every note up a row"
-  lower    | "Lower"    | "Move every note down a row"
-  recast   | "Recast"   | "Give every chime the chosen material"
+  earlier           | "Earlier"  | "Move every chime a beat earlier"
+  later             | "Later"    | "Move every chime a beat later"
+  backward          | "Backward" | "Reverse the beats"
+  higher            | "Higher"   | "Move every note up a row"
+  lower             | "Lower"    | "Move every note down a row"
+  recast            | "Recast"   | "Give every chime the chosen material"
 }
 
 // The first beat whose note would leave the rows.
@@ -60,13 +60,15 @@ spec fn has_note(melody: Melody, pitch: Int) -> Bool {
 
 pub fn varied(melody: Melody, variation: Variation, material: Material) -> Melody {
   require not melody.is_empty()
-  claim fails == ((variation == :higher and has_note(melody, 14)) or (variation == :lower and has_note(melody, 0)))
+  claim fails
+    == ((variation == :higher and has_note(melody, 14))
+      or (variation == :lower and has_note(melody, 0)))
   claim if succeeds {
     result.size == melody.size and every beat, hanging in melody {
       match (hanging, result[beat_after(variation, beat, melody.size)]) {
-        (some(was), some(now)) =>
-          now.pitch == was.pitch + Int(variation == :higher) - Int(variation == :lower)
-            and now.material == if variation == :recast { material } else { was.material }
+        (some(was), some(now)) => now.pitch
+            == was.pitch + Int(variation == :higher) - Int(variation == :lower)
+          and now.material == if variation == :recast { material } else { was.material }
         (none, none) => true
         else => false
       }
