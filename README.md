@@ -15,6 +15,7 @@ Press **Play**. Everything else works while the music goes on.
 - **Walls.** Point at a gap or a wall to see which tunes would split or join. Click to build or remove it. Drag a wall to move it with its chimes, or drag from a gap to lay a run. Escape cancels a drag. On a touch screen, the preview shows while your finger is down.
 - **Chimes.** Choose a material and a note, and click either side of a wall. Click again to take it down, or drag it elsewhere.
 - **Visitors.** A tune with no visitor is dotted, and silent. Invite one from the list of tunes, or click a panel. Point at a tune in the list, or tab to it, to see it in the maze. Several on one tune make a round. The maze holds twelve.
+- **Keep tunes playing.** When a change of walls shuts a chime that you were hearing away from every visitor, a new visitor comes to its tune. The preview shows them faintly. The checkbox among the tools turns this off, until the page is next opened.
 - **Scores.** Each listed tune has a button that opens its score, with a row for each note and a column for each beat. Click a cell to hang that note in the chosen material, or to take it down. Or type the tune as a line, such as `CDE | g.C'`, and press Enter. Six buttons shift, reverse, transpose or recast the whole tune.
 - **Mazes** has some to start from, and your earlier ones. **Share** makes a link, and **Help** lists the keys.
 
@@ -87,9 +88,15 @@ The keys are only tested too. The indexes and sums that aren't proved safe are c
 - The page opens with the maze that was changed last, in any tab. A shared maze replaces it only once you change something, and Back shows yours again.
 - When a preset, a changed link or another tab replaces a maze of yours, it goes to **Your earlier mazes**, which has the last thirty. Two that differ only in where their visitors stand count as one. A save that can't be read isn't kept.
 
+When walls change, with Keep tunes playing on:
+
+- Visitors who have lost their wall move first. Then one newcomer starts on the last beat of each tune that has no visitor, and has a chime whose tune had one just before. That chime may have come on a dragged wall.
+- The walls and their newcomers are one step of Undo. Nothing else invites anyone unasked, and the checkbox is no part of a maze, a link or Undo.
+- The maze still holds only twelve visitors, and nobody is sent home to make room. If there's too little, the longest tunes get their newcomers first, in the order of the list of tunes, and the minotaur says how many fall silent. They stay silent if room is made later.
+
 In a score:
 
-- The maze is beside it, or on a phone is pinned above it. In the grid, the arrows, Home, End, Page Up and Page Down move, and Enter or Space clicks.
+- The maze is beside it, or on a phone is pinned above it. On a phone or an upright tablet, Play and Undo are pinned too. In the grid, the arrows, Home, End, Page Up and Page Down move, and Enter or Space clicks.
 - Beat 1 is the tune's first panel in reading order. After each change of walls, the score goes with the panel that was beat 1 just before it. So if a join gives it a new beat 1, Undo leaves it with the tune that has that one.
 - It closes when that panel's wall is gone, even by Undo or Redo, and when Mazes, a link or Back opens another maze. Undoing or redoing such an opening counts as a change of walls.
 - The line is shown in groups of four beats. Spaces and bars mean nothing even inside a note, so `C '` is top C, and a line of nothing else is empty.
