@@ -7,6 +7,8 @@ pub data Circuit { panels: List<Side> }
 
 pub fn Circuit.beats(self) -> Int { @panels.size }
 
+pub fn Circuit.has_any(self, sides: [Side]) -> Bool { sides.any(side => @panels.has(side)) }
+
 // The panel that's furthest along the circuit, either way, from any of these visitors.
 pub fn Circuit.roomiest_panel(self, visitors: [Side]) -> Side {
   taken = visitors.filter_map(visitor => @panels.find(visitor))
