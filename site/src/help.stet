@@ -3,6 +3,7 @@ import widgets/dialog
 import widgets/shortcuts
 import ./figures { Minotaur }
 import ./keys
+import ./piece { max_visitors }
 
 pub view HelpDialog(on.close) {
   <dialog.Dialog class="help" aria-label="How my maze works" on.close={on.close()}>
@@ -22,6 +23,9 @@ pub view HelpDialog(on.close) {
           </p>
           <p>
             "Close off a passage, and one tune splits into two. Bridge two separate walls, and their tunes join. Put several visitors on one tune, and you have a round."
+          </p>
+          <p>
+            "While Keep tunes playing is on, a change of walls won't silence a chime that you were hearing. If its tune is left with no visitor, I invite one to the last beat, as long as my maze has room: it holds {max_visitors}. Turn it off, and I invite nobody."
           </p>
           <p class="muted">
             "With the focus on the maze, the arrows move my hand, T turns it and F flips it to the wall's other side. Enter clicks. M picks up a wall or a chime, and Escape puts it back."

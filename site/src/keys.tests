@@ -59,11 +59,12 @@ test "an Undo or a change of tool in the middle of a drag drops the wall where i
   expect chime_at(tab, 450, 175) is none
 }
 
-test "the help lists the shortcuts, explains the score, and closes" {
+test "the help lists the shortcuts, explains the score and the newcomers, and closes" {
   tab = open_tab("/")
   tab.click("Help")
   expect tab.is_visible("A higher note") and tab.is_visible("Writing in a score")
   expect tab.has_text(css(".help"), "C' for top C, and a dot for a rest")
+  expect tab.has_text(css(".help"), "While Keep tunes playing is on")
   tab.press("escape")
   expect not tab.is_visible("A higher note")
 }

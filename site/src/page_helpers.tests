@@ -29,6 +29,17 @@ pub fn visitors_at(tab: BrowserTab, x: Int, y: Int) -> Int {
   tab.count(css(".visitor[transform='translate({x}.0 {y}.0)']"))
 }
 
+pub fn visitor_count(tab: BrowserTab) -> Int { tab.count(css(".visitor")) }
+
+// How many visitors each tune in the list has, from the top down.
+pub fn walkers(tab: BrowserTab) -> Text { tab.texts(css(".walkers")).join(" ") }
+
+pub fn drag(tab: BrowserTab, from: (Int, Int), to: (Int, Int)) {
+  press_at(tab, from.0, from.1)
+  point(tab, to.0, to.1)
+  tab.pointer_up()
+}
+
 // The lengths in the list of tunes, from the top down.
 pub fn lengths(tab: BrowserTab) -> Text { tab.texts(css(".length b")).join(" ") }
 

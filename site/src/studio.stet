@@ -4,6 +4,7 @@ import ./chime { Mode }
 import ./circuits { Circuit, circuit_with, trace_circuits }
 import ./grid { Side }
 import ./melody { Melody }
+import ./newcomers { Outcome, outcome_of }
 import ./piece { Edit }
 import ./presets { Preset }
 import ./saving
@@ -24,6 +25,9 @@ pub live circuits = trace_circuits(@maze).sorted_by(circuit => -circuit.beats())
 // The tune whose score is open. When walls change, it's whichever has the panel that was beat 1.
 pub var scored: Circuit? = none
 
+// Whether a change of walls brings newcomers. It's no part of a song, so it isn't saved or undone.
+pub var keeps_playing = true
+
 // How many beats have been played since the page opened.
 pub var beat: Size = 0
 
@@ -42,11 +46,11 @@ pub fn step() {
   @beat += 1
 }
 
-pub fn apply(change: Edit) {
-  var changed = copy @song
-  changed.piece.apply(change)
-  replace_song(changed)
-}
+pub fn set_keeps_playing(is_on: Bool) { @keeps_playing = is_on }
+
+pub fn outcome(change: Edit) -> Outcome { outcome_of(@song.piece, change, @keeps_playing) }
+
+pub fn apply(change: Edit) { replace_song(Song { ..@song, piece: outcome(change).piece }) }
 
 pub fn write(start: Side, melody: Melody) {
   var changed = copy @song

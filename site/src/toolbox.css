@@ -5,6 +5,8 @@
 .tool { padding-inline: 0.25rem }
 .tool[aria-pressed="true"] { background: #f4d9b8; color: #1c1210 }
 
+.keep { margin-left: 0.3rem; color: var(--muted-foreground) }
+
 .material { display: grid; justify-items: center; gap: 0; padding: 0.2rem 0; border-radius: 8px; font-size: 0.75rem }
 .material svg { width: 2rem; height: 2rem }
 .material:hover, .material[aria-pressed="true"] { background: #ffffff14 }

@@ -13,6 +13,15 @@ pub view Toolbox() {
       <ToolButton tool={:chimes}><Icon name={icons.bell}/>"Chimes"</ToolButton>
       <ToolButton tool={:visitors}><Icon name={icons.footprints}/>"Visitors"</ToolButton>
     </div>
+    <label class="keep">
+      <input
+        type="checkbox"
+        autocomplete="off"
+        checked={studio.keeps_playing}
+        on.change={studio.set_keeps_playing(checked)}
+      />
+      "Keep tunes playing"
+    </label>
     <div class="chimes" class.resting={editor.hand.tool != :chimes}>
       <Materials/>
       <Rack/>

@@ -1,0 +1,140 @@
+// Keep tunes playing, as it's seen and heard on the page.
+import test_tabs { BrowserTab, css, open_tab }
+import ./page_helpers {
+  click_at, drag, first_maze_lengths, lengths, said, visitor_count, visitors_at, walkers,
+}
+import ./score_helpers { chimes_in_score, open_score, reads, walked_beats, write }
+import ./speaker { Speaker }
+import ./speaker_helpers { Silence, heard }
+
+with test_tabs
+
+const checkbox = "Keep tunes playing"
+
+// The new tune of 6 is listed before the first maze's two.
+const split_lengths = "44 24 20 14 12 6 6 6"
+
+fn click_in_spiral(tab: BrowserTab) { click_at(tab, 350, 300) }
+
+// This tells tunes of the same length apart. The top row is 1.
+fn open_listed_score(tab: BrowserTab, row: Int) { tab.click(css(".tune:nth-child({row}) .opener")) }
+
+test "closing the spiral brings a newcomer, who plays the new tune from beat 1"
+    with Speaker = Silence {} {
+  tab = open_tab("/")
+  expect tab.is_checked(checkbox)
+  click_in_spiral(tab)
+  expect lengths(tab) == split_lengths and visitors_at(tab, 450, 225) == 1
+  open_listed_score(tab, 6)
+  expect reads(tab) == "...GEF" and walked_beats(tab) == "6"
+  open_score(tab, 44)
+  expect walked_beats(tab) == "20 44"
+
+  // The two on the 44 ring bronze too, so they go home.
+  for _ in 0..2 { tab.click("Send a visitor home from the tune of 44 beats") }
+  for rung in ["", "", "", "784", "784 622", "784 622 698"] {
+    tab.click("Play one beat")
+    expect heard(:bronze).join(" ") == rung
+  }
+}
+
+test "a wall and its newcomer are one step of Undo, and are saved and shared" {
+  tab = open_tab("/")
+  click_in_spiral(tab)
+  tab.click("Undo")
+  expect lengths(tab) == first_maze_lengths and visitor_count(tab) == 6 and tab.is_disabled("Undo")
+  tab.click("Redo")
+  expect lengths(tab) == split_lengths and visitor_count(tab) == 7
+  tab.reload()
+  expect lengths(tab) == split_lengths and visitor_count(tab) == 7
+
+  tab.click("Share")
+  friend = open_tab("/#{tab.value("Link").cut('#').1 else ""}", browser: "friend")
+  expect lengths(friend) == split_lengths and visitor_count(friend) == 7
+}
+
+test "a newcomer stays when the halves are joined again" {
+  tab = open_tab("/")
+  click_in_spiral(tab)
+  click_in_spiral(tab)
+  open_score(tab, 48)
+  expect walked_beats(tab) == "19 24 48"
+}
+
+test "nobody comes to a tune that has a visitor, or no chime, or only chimes that weren't heard" {
+  tab = open_tab("/")
+  always(
+    () => not said(tab).contains("new visitor"),
+    () => {
+      click_at(tab, 250, 300)
+      expect lengths(tab) == "26 24 24 20 14 12 6 6" and walkers(tab) == "1 1 1 1 0 1 1 0"
+      click_at(tab, 50, 300)
+      expect lengths(tab) == "26 24 22 20 14 12 6 6 4" and visitor_count(tab) == 6
+
+      tab.click("Send a visitor home from the tune of 12 beats")
+      click_at(tab, 100, 550)
+      expect lengths(tab) == "26 24 22 20 14 10 6 6 4 4"
+      open_score(tab, 14)
+      write(tab, "CDE")
+      expect reads(tab) == "CDE..........." and walkers(tab) == "1 1 1 1 0 0 1 0 0 0"
+    },
+  )
+}
+
+test "a visitor who loses their wall moves first, and a newcomer takes the half that's left" {
+  tab = open_tab("/")
+  click_at(tab, 450, 400)
+  expect lengths(tab) == "32 24 20 14 14 12 6 6"
+  expect visitors_at(tab, 350, 375) == 1 and visitor_count(tab) == 6
+
+  click_at(tab, 0, 550)
+  expect visitors_at(tab, 50, 525) == 1 and visitors_at(tab, 50, 625) == 1
+  expect visitor_count(tab) == 7
+  open_score(tab, 8)
+  expect reads(tab) == ".G.C.G.." and walked_beats(tab) == "8"
+}
+
+test "a dragged wall can bring two newcomers, or carry a chime that was heard into a silent tune" {
+  tab = open_tab("/")
+  drag(tab, (300, 350), (350, 300))
+  expect lengths(tab) == "36 24 20 14 12 6 6 6 6" and visitor_count(tab) == 8
+  expect visitors_at(tab, 450, 225) == 1 and visitors_at(tab, 275, 250) == 1
+  tab.click("Undo")
+  expect lengths(tab) == first_maze_lengths and visitor_count(tab) == 6
+
+  drag(tab, (350, 600), (450, 600))
+  expect lengths(tab) == "48 24 20 16 10 6 6"
+  expect visitors_at(tab, 750, 525) == 1 and visitor_count(tab) == 7
+  open_score(tab, 16)
+  expect reads(tab) == "........C......." and chimes_in_score(tab, "wood") == 1
+}
+
+test "the checkbox turns newcomers off, and is no part of the maze or of Undo" {
+  tab = open_tab("/")
+  tab.click(checkbox)
+  expect not tab.is_checked(checkbox) and tab.is_disabled("Undo")
+  click_in_spiral(tab)
+  expect lengths(tab) == split_lengths and walkers(tab) == "2 1 1 0 1 0 1 0"
+
+  tab.click(checkbox)
+  expect visitor_count(tab) == 6
+  for button in ["Undo", "Redo"] {
+    tab.click(button)
+    expect visitor_count(tab) == 6 and tab.is_checked(checkbox)
+  }
+
+  tab.click(checkbox)
+  tab.reload()
+  expect tab.is_checked(checkbox) and lengths(tab) == split_lengths and visitor_count(tab) == 6
+}
+
+test "turning the checkbox off sends nobody home, and the shortcuts work from it" {
+  tab = open_tab("/")
+  click_in_spiral(tab)
+  tab.click(checkbox)
+  expect visitor_count(tab) == 7
+  tab.press("ctrl+z")
+  expect visitor_count(tab) == 6
+  tab.press("ctrl+shift+z")
+  expect visitor_count(tab) == 7 and not tab.is_checked(checkbox)
+}
