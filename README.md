@@ -80,7 +80,7 @@ The keys are only tested too. The indexes and sums that aren't proved safe are c
 - A wall that's dragged counts as removed from its old place, so its visitors don't ride along.
 - If the last wall goes, the visitors wait where they are, and go to the next one that's built.
 - Undo and Redo don't count as removing walls. They put each visitor where they'd be by now in the restored maze, which keeps a round in step.
-- A preview's label goes as near to its gap as it can without covering a tune of up to 24 beats that it announces. If there's no such place, it covers as few of their panels as it can.
+- A preview's label goes as near to its gap as it can without covering a newcomer, or a tune of up to 24 beats that it announces. If there's no such place, it covers as few of their panels as it can.
 - Hue goes by length, and lengths take turns at four shades, so any two within six beats differ in shade. Long tunes that are eight beats apart, such as 56 and 64, still look alike.
 - A chime is spelled as in a score's line, with its flat. A low one is also dark.
 - A click on a visitor means whoever was there when the button went down.

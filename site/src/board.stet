@@ -38,6 +38,7 @@ pub view Board() {
     <preview.ComingWalls/>
     <LitPanel/>
     <Chimes maze={preview.maze}/>
+    <preview.Newcomers/>
     <preview.Target/>
     <Crowd/>
     <preview.Verdict/>

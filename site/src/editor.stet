@@ -1,12 +1,13 @@
 // Connects the pointer and the keyboard to the minotaur's hand, and the hand to the song.
 import ./chime { Chime }
+import ./forecast { Tense }
 import ./hand { Hand, Steer, Tool }
 import ./piece { Edit }
 import ./player
 import ./shapes { Point, margin, picture_width }
 import ./song { Song }
 import ./studio
-import ./words { advice, describe }
+import ./words { advice, describe, newcomer_news }
 
 pub var hand = Hand(:walls)
 pub var chosen_chime = Chime { material: :bronze, pitch: 7 }
@@ -29,9 +30,14 @@ pub live intent = if @report is none {
 
 pub live speech = match (@report, @intent) {
   (some(report), _) => "Done. {report}"
-  (none, some(change)) => describe(change, studio.song.piece, studio.mode, :coming)
+  (none, some(change)) => news_of(change, :coming)
   (none, none) if @hand.is_dragging() => "Letting go here changes nothing."
   (none, none) => advice(@hand.tool, not studio.maze.walls.is_empty(), studio.song.piece.is_full())
+}
+
+fn news_of(change: Edit, tense: Tense) -> Text {
+  describe(change, studio.song.piece, studio.mode, tense)
+    + newcomer_news(studio.outcome(change), tense)
 }
 
 pub fn choose_tool(tool: Tool) {
@@ -118,7 +124,7 @@ fn release() {
 }
 
 fn make(change: Edit) {
-  @report = describe(change, studio.song.piece, studio.mode, :done)
+  @report = news_of(change, :done)
   studio.apply(change)
   if change is :hang(_, chime) and not player.is_playing { player.try_out(chime) }
 }

@@ -8,7 +8,7 @@ with test_tabs
 test "the split that's previewed is the one that a click makes" {
   tab = open_tab("/")
   point(tab, 350, 300)
-  expect said(tab) == "A wall here splits a tune of 48 beats into 44 and 6."
+  expect said(tab) == "A wall here splits a tune of 48 beats into 44 and 6. 1 new visitor comes."
   expect tab.texts(css(".verdict")) == ["Split 48 → 44 + 6"]
   expect tab.count(css(".thread.going")) == 1 and tab.count(css(".coming-thread")) == 2
   promised = [275, 79].map(
@@ -17,7 +17,8 @@ test "the split that's previewed is the one that a click makes" {
   expect wall_count(tab) == first_maze_walls
 
   click_at(tab, 350, 300)
-  expect said(tab) == "Done. The new wall split a tune of 48 beats into 44 and 6."
+  expect said(tab)
+    == "Done. The new wall split a tune of 48 beats into 44 and 6. 1 new visitor came."
   expect has_wall(tab, "M300 300 L400 300")
   expect tab.count(css(".thread")) == 8 and tab.count(css(".coming-thread")) == 0
   for (hue, path) in promised {
@@ -88,7 +89,7 @@ test "a finger previews while it's down, and neither a second finger nor an inte
   tab.finger_down(css("#maze"), 350.0, 300.0)
   tab.finger_down(css("#maze"), 450.0, 0.0, finger: 2)
   tab.finger_up(finger: 2)
-  expect said(tab) == "A wall here splits a tune of 48 beats into 44 and 6."
+  expect said(tab) == "A wall here splits a tune of 48 beats into 44 and 6. 1 new visitor comes."
   tab.cancel_touch()
   expect wall_count(tab) == first_maze_walls
 

@@ -1,7 +1,8 @@
 // Keep tunes playing, as it's seen and heard on the page.
 import test_tabs { BrowserTab, css, open_tab }
 import ./page_helpers {
-  click_at, drag, first_maze_lengths, lengths, said, visitor_count, visitors_at, walkers,
+  click_at, drag, first_maze_lengths, lengths, point, press_at, said, visitor_count, visitors_at,
+  walkers,
 }
 import ./score_helpers { chimes_in_score, open_score, reads, walked_beats, write }
 import ./speaker { Speaker }
@@ -16,6 +17,14 @@ const split_lengths = "44 24 20 14 12 6 6 6"
 
 fn click_in_spiral(tab: BrowserTab) { click_at(tab, 350, 300) }
 
+// Whether the preview's faint visitors are at just these points.
+fn previews_newcomers(tab: BrowserTab, points: [(Int, Int)]) -> Bool {
+  tab.count(css(".coming-visitor")) == points.size
+    and points.all(
+      ((x, y)) => tab.count(css(".coming-visitor[transform^='translate({x} {y})']")) == 1
+    )
+}
+
 // This tells tunes of the same length apart. The top row is 1.
 fn open_listed_score(tab: BrowserTab, row: Int) { tab.click(css(".tune:nth-child({row}) .opener")) }
 
@@ -23,7 +32,11 @@ test "closing the spiral brings a newcomer, who plays the new tune from beat 1"
     with Speaker = Silence {} {
   tab = open_tab("/")
   expect tab.is_checked(checkbox)
+  point(tab, 350, 300)
+  expect previews_newcomers(tab, [(450, 225)]) and visitor_count(tab) == 6
+  expect said(tab) == "A wall here splits a tune of 48 beats into 44 and 6. 1 new visitor comes."
   click_in_spiral(tab)
+  expect previews_newcomers(tab, []) and said(tab).ends_with(" 1 new visitor came.")
   expect lengths(tab) == split_lengths and visitors_at(tab, 450, 225) == 1
   open_listed_score(tab, 6)
   expect reads(tab) == "...GEF" and walked_beats(tab) == "6"
@@ -90,13 +103,19 @@ test "a visitor who loses their wall moves first, and a newcomer takes the half 
   click_at(tab, 0, 550)
   expect visitors_at(tab, 50, 525) == 1 and visitors_at(tab, 50, 625) == 1
   expect visitor_count(tab) == 7
+  expect said(tab).ends_with("8 and 2. 1 visitor moved to the nearest wall. 1 new visitor came.")
   open_score(tab, 8)
   expect reads(tab) == ".G.C.G.." and walked_beats(tab) == "8"
 }
 
 test "a dragged wall can bring two newcomers, or carry a chime that was heard into a silent tune" {
   tab = open_tab("/")
-  drag(tab, (300, 350), (350, 300))
+  press_at(tab, 300, 350)
+  point(tab, 350, 300)
+  expect previews_newcomers(tab, [(450, 225), (275, 250)])
+  expect said(tab).ends_with("into 36, 6 and 6. 2 new visitors come.")
+  tab.pointer_up()
+  expect said(tab).ends_with("into 36, 6 and 6. 2 new visitors came.")
   expect lengths(tab) == "36 24 20 14 12 6 6 6 6" and visitor_count(tab) == 8
   expect visitors_at(tab, 450, 225) == 1 and visitors_at(tab, 275, 250) == 1
   tab.click("Undo")
@@ -109,10 +128,41 @@ test "a dragged wall can bring two newcomers, or carry a chime that was heard in
   expect reads(tab) == "........C......." and chimes_in_score(tab, "wood") == 1
 }
 
+test "the preview goes by where the visitors are now, even while the hand is still" {
+  tab = open_tab("/")
+  tab.focus(css("#maze"))
+  point(tab, 100, 550)
+  expect previews_newcomers(tab, [(75, 550)])
+  for _ in 0..2 { tab.press("b") }
+  expect previews_newcomers(tab, [(-25, 550)])
+  click_at(tab, 100, 550)
+  expect visitors_at(tab, -25, 550) == 1 and visitor_count(tab) == 7
+}
+
+test "a full maze takes no more newcomers, and the minotaur says so" {
+  tab = open_tab("/")
+  for _ in 0..5 { tab.click("Invite a visitor to the tune of 24 beats") }
+  press_at(tab, 300, 350)
+  point(tab, 350, 300)
+  expect previews_newcomers(tab, [(275, 250)])
+  expect said(tab).ends_with("6. 1 new visitor comes. My maze is full, so 1 tune falls silent.")
+  tab.pointer_up()
+  expect said(tab).ends_with("6. 1 new visitor came. My maze is full, so 1 tune fell silent.")
+  expect walkers(tab) == "2 6 1 0 1 1 0 1 0"
+
+  // Its chimes aren't being heard any more, so room that's made later brings nobody.
+  tab.click("Send a visitor home from the tune of 24 beats")
+  click_at(tab, 450, 600)
+  expect visitor_count(tab) == 11
+}
+
 test "the checkbox turns newcomers off, and is no part of the maze or of Undo" {
   tab = open_tab("/")
   tab.click(checkbox)
   expect not tab.is_checked(checkbox) and tab.is_disabled("Undo")
+  point(tab, 350, 300)
+  expect previews_newcomers(tab, [])
+  expect said(tab) == "A wall here splits a tune of 48 beats into 44 and 6."
   click_in_spiral(tab)
   expect lengths(tab) == split_lengths and walkers(tab) == "2 1 1 0 1 0 1 0"
 

@@ -1,6 +1,6 @@
 // Finds a place in the picture for a preview's label.
 import ./forecast { Forecast }
-import ./grid { Gap }
+import ./grid { Gap, Side }
 import ./shapes { Point, gap_point, margin, picture_height, picture_width, post_point }
 
 pub data Area { left: F64, top: F64, width: F64, height: F64 }
@@ -22,10 +22,13 @@ const small_tune_beats = 24
 // How far from its wall a tune's thread and chimes are drawn.
 const reach = 45.0
 
-// The label goes as near to the gap as it can without covering a small tune that it announces.
-pub fn label_area(gap: Gap, forecast: Forecast) -> Area {
+// The label goes as near to the gap as it can without covering a newcomer, or a small tune that it
+// announces.
+pub fn label_area(gap: Gap, forecast: Forecast, newcomers: [Side]) -> Area {
   small_tunes = (forecast.lost + forecast.gained).filter(tune => tune.beats() <= small_tune_beats)
-  surrounds = small_tunes.flat_map(tune => tune.panels.map(side => surround(side.gap)))
+  panels = small_tunes.flat_map(tune => tune.panels)
+  surrounds =
+    (panels + newcomers.filter(side => not panels.has(side))).map(side => surround(side.gap))
   width = min(F64(forecast.in_short().char_count()) * 10.5 + 28.0, picture_width)
   middle = gap_point(gap)
   places(middle, width).min_by(

@@ -2,6 +2,7 @@
 import ./editor
 import ./figures { VisitorFigure }
 import ./forecast { Forecast }
+import ./grid { Side }
 import ./label { label_area }
 import ./piece { edited, preview }
 import ./shapes { circuit_path, hue, lightness, side_pose, wall_path }
@@ -19,6 +20,12 @@ pub live forecast = match editor.intent {
   none => Forecast { lost: [], gained: [] }
 }
 
+// These depend on where the visitors are, so they can change on any beat.
+live newcomers: List<Side> = match editor.intent {
+  some(change) => studio.outcome(change).newcomers
+  none => []
+}
+
 pub view ComingWalls() {
   for circuit in @forecast.gained key circuit.panels[0].number() {
     path = circuit_path(circuit)
@@ -34,6 +41,15 @@ pub view ComingWalls() {
   for gap in @maze.walls.keys() key gap.front().number() {
     if studio.maze.walls.has(gap) { continue }
     <path class="coming-wall" d={wall_path(gap)}/>
+  }
+}
+
+pub view Newcomers() {
+  for side in @newcomers key side.number() {
+    pose = side_pose(side)
+    <g class="coming-visitor" transform="translate({pose.at.coordinates()}) rotate({pose.degrees})">
+      <VisitorFigure/>
+    </g>
   }
 }
 
@@ -59,7 +75,7 @@ pub view Verdict() {
 
   if @forecast.lost.is_empty() and @forecast.gained.is_empty() { return }
 
-  area = label_area(side.gap, @forecast)
+  area = label_area(side.gap, @forecast, @newcomers)
 
   <g class="verdict" transform="translate({area.left} {area.top})">
     <rect width={area.width} height={area.height} rx="18"/>

@@ -1,7 +1,7 @@
 import random
 import test_tabs { BrowserTab, css, open_tab }
 import ./helpers { scattered_maze }
-import ./page_helpers { chime_at, has_wall, lengths, point, press_at, said }
+import ./page_helpers { chime_at, has_wall, lengths, point, press_at, said, visitor_count }
 import ./song { Song }
 import ./song_code { encode }
 
@@ -33,14 +33,16 @@ fn expect_preview_to_come_true(tab: BrowserTab, make_edit: fn()) {
   coming = threads(tab, ".coming-thread")
   (going_walls, coming_walls) = (walls(tab, ".wall.going"), walls(tab, ".coming-wall"))
   staying_walls = tab.count(css(".wall:not(.going)"))
+  visitors = visitor_count(tab) + tab.count(css(".coming-visitor"))
   expect not (going + coming).is_empty() and not going.any(thread => coming.has(thread))
 
   make_edit()
   expect threads(tab, ".thread").sorted() == (staying + coming).sorted()
   expect tab.count(css(".wall")) == staying_walls + coming_walls.size
+  expect visitor_count(tab) == visitors
   expect coming_walls.all(wall => has_wall(tab, wall))
   expect not going_walls.any(wall => has_wall(tab, wall))
-  expect tab.count(css(".going, .coming-thread, .coming-wall, .verdict")) == 0
+  expect tab.count(css(".going, .coming-thread, .coming-wall, .coming-visitor, .verdict")) == 0
 }
 
 // Presses at the first point of the first maze, drags through the rest, and lets go.

@@ -4,6 +4,7 @@ import ./forecast { Tense }
 import ./hand { Tool }
 import ./line { LineError }
 import ./melody { RangeError }
+import ./newcomers { Outcome }
 import ./piece { Edit, Piece, edited, max_visitors, preview }
 import ./song { Song }
 
@@ -65,6 +66,29 @@ fn wall_news(subject: Str, change: Edit, piece: Piece, tense: Tense) -> Text {
     displaced.with_noun("visitor moved", "visitors moved"),
   )
   "{news} {move} to the nearest wall."
+}
+
+// What to add about an edit's newcomers, if anything. Each sentence has a space before it.
+pub fn newcomer_news(outcome: Outcome, tense: Tense) -> Text {
+  (count, shut_out) = (outcome.newcomers.size, outcome.shut_out)
+  var news = ""
+  if count > 0 {
+    come = tense.pick(
+      count.with_noun("new visitor comes", "new visitors come"),
+      count.with_noun("new visitor came", "new visitors came"),
+    )
+    news += " {come}."
+  }
+
+  if shut_out > 0 {
+    fall = tense.pick(
+      shut_out.with_noun("tune falls", "tunes fall"),
+      shut_out.with_noun("tune fell", "tunes fell"),
+    )
+    news += " My maze is full, so {fall} silent."
+  }
+
+  news
 }
 
 // Songs have no titles, so this tells them apart, as in "12 walls and 5 chimes, at 200".

@@ -36,3 +36,13 @@ test "so is a change of chimes or visitors" {
   expect both(:invite(gong)) == ("A new visitor starts here.", "A new visitor started here.")
   expect both(:dismiss(gong)) == ("This visitor goes home.", "That visitor went home.")
 }
+
+test "the minotaur counts the newcomers, and the tunes that a full maze leaves silent" {
+  nobody = Outcome { piece: Piece() }
+  crowd = Outcome { ..nobody, newcomers: List.filled(3, level(0, 0).front()), shut_out: 2 }
+  expect newcomer_news(nobody, :coming) == ""
+  expect newcomer_news(crowd, :coming)
+    == " 3 new visitors come. My maze is full, so 2 tunes fall silent."
+  expect newcomer_news(Outcome { ..nobody, shut_out: 2 }, :done)
+    == " My maze is full, so 2 tunes fell silent."
+}
