@@ -2,6 +2,7 @@
 
 header { display: flex; flex-wrap: wrap; align-items: center; gap: 0.5rem 1.5rem; margin-bottom: 0.75rem }
 h1 { margin: 0 auto 0 0; color: #f4d9b8; font-size: 1.5rem; font-weight: 500 }
+.controls { display: contents }
 
 main { display: flex; justify-content: center; gap: 1.25rem }
 
@@ -33,16 +34,44 @@ main :global(h2) { margin: 0 0 0 0.3rem; color: #f4d9b8; font-size: 1.2rem; font
 
 /* An open score goes beside the maze, and the tools and the tunes go below the two. */
 main.scoring { display: grid; grid-template-columns: minmax(0, 1fr) minmax(0, 1fr); gap: 0.75rem }
-.scoring .stage { position: sticky; top: 0; align-self: start; justify-self: end; width: 100% }
+.scoring .stage { position: sticky; top: var(--bar-height, 0); align-self: start; justify-self: end; width: 100% }
 .scoring aside { display: grid; grid-column: 1 / -1; grid-template-columns: subgrid; contain: none }
 .scoring aside :global(.tunes) { contain: size }
 .scoring aside :global(.tunes ul) { display: grid; grid-template-columns: repeat(auto-fill, minmax(min(18rem, 100%), 1fr)) }
 
-/* On a phone it goes below the maze, which stays at the top while the rest scrolls under it. */
+/* On a phone or an upright tablet, the controls stay in a bar at the top while a score is open. */
+@media (max-width: 56rem), (max-height: 32rem), (orientation: portrait) {
+  header.scoring { display: contents }
+  .scoring .controls { position: sticky; top: 0; z-index: 3; display: flex; justify-content: space-between; height: var(--bar-height); background: var(--night) }
+
+  /* These are in view already, so the page mustn't scroll when one of them takes the focus. */
+  .scoring .controls :global(.group :is(button, input)) { scroll-margin-top: -100vh }
+}
+
+/* A narrow bar has two rows. Play and Undo are in the second, and the first scrolls away. */
+@media (max-width: 40rem) {
+  .scoring .controls { top: calc(-1 * var(--bar-height)); display: grid; grid-template: repeat(2, var(--bar-height)) / minmax(0, 1fr) auto auto auto; align-items: center; column-gap: 0.5rem; height: auto }
+  .scoring .controls :global(.group) { display: contents }
+  .scoring .controls :global(.pinned) { order: 1 }
+  .scoring .controls :global(.tempo) { width: auto }
+  .scoring .controls :global(.tempo small) { overflow: hidden; text-overflow: ellipsis }
+
+  /* The first row comes back while the keyboard is in it. */
+  .scoring .controls:global(:has(:focus-visible:not(.pinned))) { top: 0 }
+}
+
+/* On a phone that's on its side, the maze fits under the bar, and all else scrolls past it. */
+@media (max-height: 32rem) and (orientation: landscape) {
+  .scoring .stage { grid-row: span 2; max-width: calc((100svh - var(--bar-height) - 5.5rem) * 1010 / 710) }
+  .scoring aside { display: flex; grid-column: 2 }
+  .scoring aside :global(.tunes) { contain: none }
+}
+
+/* On an upright one the score goes below the maze, which stays at the top while the rest scrolls under it. */
 @media (max-width: 56rem) and (orientation: portrait) {
   main.scoring, .scoring aside { display: flex; gap: 0.5rem }
   .scoring .stage { display: contents }
-  .scoring .board { position: sticky; top: 0; z-index: 2; display: flex; justify-content: center; background: var(--night) }
+  .scoring .board { position: sticky; top: var(--bar-height); z-index: 2; display: flex; justify-content: center; background: var(--night) }
   .scoring .board :global(#maze) { width: calc(var(--pinned-height) * 1010 / 710) }
   .scoring .host { margin-top: 0 }
   .scoring aside :global(.tunes) { contain: none }

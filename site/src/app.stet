@@ -17,10 +17,12 @@ with Speaker = WebAudio {}
 
 view Page() {
   <div class="page dark" on.keydown={keys.press_on_page(event)}>
-    <header>
+    <header class.scoring={studio.scored is not none}>
       <h1>"The Minotaur's Musical Maze"</h1>
-      <Transport/>
-      <SongControls/>
+      <div class="controls">
+        <Transport/>
+        <SongControls/>
+      </div>
     </header>
     <main class.scoring={studio.scored is not none}>
       <div class="stage">

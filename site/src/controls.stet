@@ -13,14 +13,14 @@ import ./words { summary }
 
 pub view Transport() {
   <div class="group">
-    <button class="primary play" on.click={player.play_or_pause()}>
+    <button class="primary play pinned" on.click={player.play_or_pause()}>
       if player.is_playing {
         <Icon name={icons.pause}/>"Pause"
       } else {
         <Icon name={icons.play}/>"Play"
       }
     </button>
-    <IconButton label="Play one beat" on.click={player.play_one_beat()}>
+    <IconButton class="pinned" label="Play one beat" on.click={player.play_one_beat()}>
       <Icon name={icons.step_forward}/>
     </IconButton>
     <div class="tempo">
@@ -50,10 +50,10 @@ pub view SongControls() {
       }
       if not saving.earlier_songs.is_empty() { <EarlierMazes/> }
     </menus.Menu>
-    <IconButton label="Undo" disabled={not studio.can_undo} on.click={editor.undo()}>
+    <IconButton class="pinned" label="Undo" disabled={not studio.can_undo} on.click={editor.undo()}>
       <Icon name={icons.undo_2}/>
     </IconButton>
-    <IconButton label="Redo" disabled={not studio.can_redo} on.click={editor.redo()}>
+    <IconButton class="pinned" label="Redo" disabled={not studio.can_redo} on.click={editor.redo()}>
       <Icon name={icons.redo_2}/>
     </IconButton>
     <IconButton label="Share" on.click={@is_sharing = true}>

@@ -1,8 +1,8 @@
-import test_tabs { BrowserTab, css, open_tab }
+import test_tabs { BrowserTab, css, open_blank_tab, open_tab }
 import ./page_helpers { click_at, lengths, open_maze, point, press_at }
 import ./presets { Preset }
 import ./score_helpers {
-  chimes_in_score, grid_reads, open_score, score_beats, tab_with_score, walked_beats,
+  cell, chimes_in_score, grid_reads, open_score, score_beats, tab_with_score, walked_beats,
 }
 import ./song_code { encode }
 
@@ -117,4 +117,56 @@ test "the maze stays in view and usable beside a score, in any window" {
 
   click_at(tab, 350, 300)
   expect score_beats(tab) == 44
+}
+
+fn touch_tab_with_score(width: Int, height: Int) -> BrowserTab {
+  tab = open_blank_tab()
+  tab.add_touch_screen()
+  tab.visit("/")
+  tab.resize(width, height)
+  open_score(tab, 12)
+  tab
+}
+
+// Each is wholly in the window, and none lies over another.
+fn expect_in_view(tab: BrowserTab, height: Int, targets: [Text]) {
+  boxes = targets.map(target => tab.bounding_box(target))
+  for i, box in boxes {
+    expect box.y >= 0.0 and box.y + box.height <= F64(height) + 0.5
+    expect not boxes[..i].any(other => other.overlaps(box))
+  }
+
+  expect not tab.overflows_horizontally(css("html"))
+}
+
+test "the maze, Play and Undo stay in view on a phone or an upright tablet, however far it's scrolled" {
+  set_time_limit(120s)
+  (width, height) = each((390, 800), (844, 390), (820, 1100), (320, 640), (932, 430), (1024, 1366))
+  tab = touch_tab_with_score(width, height)
+  pinned: List<Text> = [css("#maze"), "Play", "Undo"]
+  expect_in_view(tab, height, pinned + [css("#score-top")])
+  tab.click(cell(1, "low C"))
+  expect grid_reads(tab) == "c.G.G.C.G..G"
+  expect_in_view(tab, height, pinned + [cell(1, "low C")])
+
+  place = tab.bounding_box(cell(1, "low C"))
+  tab.click("Undo")
+  expect grid_reads(tab) == "C.G.G.C.G..G" and tab.bounding_box(cell(1, "low C")) == place
+
+  tab.scroll_by(cell(1, "low C"), 0.0, 5000.0)
+  expect_in_view(tab, height, pinned)
+}
+
+test "the keyboard reaches every pinned control without scrolling the score away" {
+  set_time_limit(120s)
+  (width, height) = each((390, 800), (844, 390))
+  tab = touch_tab_with_score(width, height)
+  tab.click(cell(1, "low C"))
+  place = tab.bounding_box(cell(1, "low C"))
+  tab.focus("Play")
+  for control in ["Play one beat", "Tempo", "Mazes", "Undo", "Share", "Help"] {
+    tab.press("tab")
+    expect tab.name_of(css(":focus")) == control and tab.bounding_box(cell(1, "low C")) == place
+    expect_in_view(tab, height, [css(":focus")])
+  }
 }
