@@ -113,6 +113,11 @@ pub spec fn owners(circuits: [Circuit], side: Side) -> Int {
   circuits.count(circuit => circuit.panels.has(side))
 }
 
+pub proof fn only_one_owner(circuits: [Circuit], side: Side, a: Circuit, b: Circuit) {
+  require owners(circuits, side) <= 1, circuits.has(a), circuits.has(b)
+  claim if a.panels.has(side) and b.panels.has(side) { a == b }
+}
+
 // No walk leads out of a circuit, so another that begins outside it never enters it.
 proof fn never_cross(maze: Maze, panels: [Side], other: [Side], from: Int) {
   require is_circuit(maze, panels), is_circuit(maze, other)

@@ -136,6 +136,15 @@ pub fn Piece.apply(edit self, change: Edit) {
   self = Piece { maze, visitors }
 }
 
+// Invites several visitors at once.
+pub fn Piece.welcome(edit self, newcomers: [Side]) {
+  proved require every side in newcomers { @maze.has(side) }
+  proved require @visitors.size + newcomers.size <= max_visitors
+  claim identical(@maze, old @maze) and @visitors == old @visitors + newcomers
+
+  @visitors.extend(newcomers)
+}
+
 // Replaces all that hangs along the circuit that begins at `start`.
 pub fn Piece.write(edit self, start: Side, melody: Melody) {
   require @maze.has(start), melody.size == circuit_from(@maze, start).beats()
