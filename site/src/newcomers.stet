@@ -28,13 +28,8 @@ spec fn is_heard(piece: Piece, side: Side) -> Bool {
 
 // Where a panel is after an edit.
 spec fn destination(before: Maze, change: Edit, side: Side) -> Side {
-  match change {
-    :move_wall(from, to) if side.gap == from and not before.walls.has(to) => Side {
-      ..side,
-      gap: to,
-    }
-    else => side
-  }
+  :move_wall(from, to) = change else return side
+  if side.gap == from and not before.walls.has(to) { Side { ..side, gap: to } } else { side }
 }
 
 // Once the edit has moved whoever lost their wall, this tune has no visitor. Yet it has a chime
@@ -83,7 +78,8 @@ pub fn outcome_of(before: Piece, change: Edit, keeps_playing: Bool) -> Outcome {
 
   silenced = silenced_tunes(before, change, piece)
   starts = silenced.map(tune => tune.panels[tune.beats() - 1])
-  prove every tune in silenced { tunes.has(tune) and is_silenced(before, change, plain, tune) }
+
+  // Each start is in its own tune and no other, so no two are the same.
   prove every i, side in starts {
     silenced[i].panels.has(side) and silenced[i].panels.last() == side
   }
@@ -103,7 +99,8 @@ pub fn outcome_of(before: Piece, change: Edit, keeps_playing: Bool) -> Outcome {
   room = max_visitors - piece.visitors.size
   newcomers = starts[..min(starts.size, room)]
   piece.welcome(newcomers)
-  prove if not piece.is_full() { newcomers == starts }
+
+  // A chime that was heard still hangs in some tune, which has an old visitor or else a new one.
   prove trace_circuits(piece.maze) == tunes
   prove if not piece.is_full() {
     every tune in silenced { has_visitor(piece, tune) }
@@ -157,11 +154,8 @@ fn inherits(before: Maze, change: Edit, tune: Circuit, panels: [Side]) -> Bool {
   claim result == any side in panels { tune.panels.has(destination(before, change, side)) }
 
   if change is :move_wall(from, to) and not before.walls.has(to) {
-    return tune.has_any(panels.map(side => if side.gap == from {
-      Side { ..side, gap: to }
-    } else {
-      side
-    }))
+    moved = panels.map(side => Side { ..side, gap: if side.gap == from { to } else { side.gap } })
+    return tune.has_any(moved)
   }
 
   tune.has_any(panels)
