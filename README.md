@@ -42,6 +42,17 @@ The proofs are about the plain functions that hold the rules, for every maze. Th
 - Distance runs straight from the visitor's place, a quarter of a panel out from its middle, to a wall's closest point. The claims measure that for themselves, without the code's formula.
 - Proved: an invitation adds one visitor, if the wall stands and the maze has room, and a dismissal takes one from the chosen panel. Neither moves anyone else (`piece.stet`).
 
+**Keep tunes playing leaves the walls, the chimes and the old visitors just where they'd be without it.**
+
+- Proved: an edit gives the same maze and the same visitors either way, and then adds the newcomers. There are none if it's off, or if the edit isn't a build, a removal or a drag of walls (`newcomers.stet`).
+- Only tested: the checkbox, that the walls and their newcomers are one step of Undo, and that Undo, Redo, a link and a score invite nobody (`keep_playing.tests`).
+
+**A newcomer never comes to a tune that has a visitor, or that has no chime that you were hearing.**
+
+- Proved: each newcomer is alone on the last beat of a tune that has no visitor once the others have moved, and that has a chime whose tune had one just before (`newcomers.stet`).
+- Proved: with it on, every chime that was being heard is still in a tune with a visitor after a change of walls, unless its wall was removed or the maze ends up full (`newcomers.stet`). No maze has more than twelve visitors (`piece.stet`).
+- Only tested: which tunes go without when the maze fills up, and how many (`newcomers.tests`, against a slow model that plays the music), the faint visitors, and the minotaur's words.
+
 **Visitors sound whatever hangs where they pass.**
 
 - Proved: the chimes struck on a beat are exactly those on the visitors' panels, once each (`piece.stet`).
@@ -73,7 +84,7 @@ The proofs are about the plain functions that hold the rules, for every maze. Th
 - Proved: setting a maze aside puts it first among your earlier ones, and keeps the 29 newest of the others, apart from any copy of it (`shelf.stet`).
 - Only tested: which mazes count as copies, when one has to be set aside, and the saving itself. `saving.tests` mixes edits, presets, links, Undo and reloads in two tabs.
 
-The keys are only tested too. The indexes and sums that aren't proved safe are checked as the page runs.
+The keys, and what stays in view on a small screen, are only tested too. The indexes and sums that aren't proved safe are checked as the page runs.
 
 ## Where the brief was silent
 
@@ -96,7 +107,7 @@ When walls change, with Keep tunes playing on:
 
 In a score:
 
-- The maze is beside it, or on a phone is pinned above it. On a phone or an upright tablet, Play and Undo are pinned too. In the grid, the arrows, Home, End, Page Up and Page Down move, and Enter or Space clicks.
+- The maze is beside it, or on a phone is pinned above it. On a phone or an upright tablet, Play and Undo are pinned too, in a bar at the top. If that's too narrow for them, the tempo, Mazes, Share and Help go in a row above it that scrolls away. On a phone that's on its side, the tools and the tunes scroll past the maze, below the score. In the grid, the arrows, Home, End, Page Up and Page Down move, and Enter or Space clicks.
 - Beat 1 is the tune's first panel in reading order. After each change of walls, the score goes with the panel that was beat 1 just before it. So if a join gives it a new beat 1, Undo leaves it with the tune that has that one.
 - It closes when that panel's wall is gone, even by Undo or Redo, and when Mazes, a link or Back opens another maze. Undoing or redoing such an opening counts as a change of walls.
 - The line is shown in groups of four beats. Spaces and bars mean nothing even inside a note, so `C '` is top C, and a line of nothing else is empty.
@@ -110,7 +121,7 @@ It's all in site/src, apart from the scripts in test/. site/src/proofs has the l
 
 | Layer | Files |
 |-|-|
-| Rules, with no state | `grid`, `chime`, `maze`, `circuits`, `forecast`, `visitors`, `melody`, `line`, `piece`, `song`, `shelf` |
+| Rules, with no state | `grid`, `chime`, `maze`, `circuits`, `forecast`, `visitors`, `melody`, `line`, `piece`, `newcomers`, `song`, `shelf` |
 | Other plain functions | `hand` (gestures), `shapes`, `label`, `words`, `voices`, `presets`, `song_code` |
 | State and effects | `studio`, `player`, `editor`, `scribe` (the open score), `keys`, `speaker`, `saving` |
 | Views | `app`, `board`, `preview`, `crowd`, `figures`, `tunes`, `score`, `staff` (its grid), `toolbox`, `controls`, `sharing`, `help` |

@@ -25,7 +25,7 @@ pub view HelpDialog(on.close) {
             "Close off a passage, and one tune splits into two. Bridge two separate walls, and their tunes join. Put several visitors on one tune, and you have a round."
           </p>
           <p>
-            "While Keep tunes playing is on, a change of walls won't silence a chime that you were hearing. If its tune is left with no visitor, I invite one to the last beat, as long as my maze has room: it holds {max_visitors}. Turn it off, and I invite nobody."
+            "While Keep tunes playing is on, I look after the chimes that you were hearing. If a change of walls leaves one in a tune with no visitor, I invite a new one to its last beat, unless my maze has {max_visitors} already. Turn it off, and I invite nobody unasked."
           </p>
           <p class="muted">
             "With the focus on the maze, the arrows move my hand, T turns it and F flips it to the wall's other side. Enter clicks. M picks up a wall or a chime, and Escape puts it back."
