@@ -21,25 +21,30 @@ Press **Play**. Everything else works while the music goes on.
 
 ## The rules, and how each is kept
 
-The proofs are about the plain functions that hold the rules, for every maze. That the page calls those functions with the right values, and draws what they return, is only tested.
+The proofs cover the rules' own code, for every maze. These gaps apply to all of them:
+
+- That the page turns your clicks and keys into the right edits, and draws and sounds the results, is only tested. REVIEWS.md lists the bugs that are known.
+- A "change of walls" here means building, removing or dragging them. Undo and Redo have their own rule, and can move a visitor, take one away or silence a tune.
+- Reading order, from the top left, is only tested. It settles a tie between walls, and which panel is a tune's beat 1.
 
 **Every side of every wall belongs to exactly one circuit, whose length in beats equals its panel count.**
 
-- Proved: tracing ends, and puts each side of each wall in exactly one closed walk (`circuits.stet`). A beat moves each visitor to the next panel (`piece.stet`), and they're first back where they began after as many beats as their circuit has panels (`visitors.stet`).
+- Proved: the search for circuits always finishes, and puts each side of each wall in exactly one (`circuits.stet`). A beat moves each visitor to the next panel (`piece.stet`), and they're first back where they began after as many beats as their circuit has panels (`visitors.stet`).
 - Proved: a visitor has their wall on their right (`grid.stet`). At a post, their hand goes clockwise to the first wall that it meets. No step leads into a closed room or out of one (`maze.stet`).
 - Only tested: the lengths that the page shows, each length's color, and the tempo.
 
 **The previewed split or join is what really happens.**
 
 - Proved: each edit changes just the walls and chimes that it names, and a moved wall takes its chimes along. Building a wall, or moving a wall or a chime, never loses a chime or adds one (`piece.stet`).
-- Proved: a preview names exactly the circuits that end and begin between two mazes (`forecast.stet`), and making an edit ends and begins just those that its preview named (`piece.stet`).
-- Proved: pressing the button where the hand already points doesn't change the previewed edit, whatever the hand holds (`hand.stet`).
-- Only tested: which edit a gesture means, that a beat in the middle of a click doesn't change it, and the preview's words, its drawing and its label's place. `preview.tests` compares the drawing with the result for splits, joins, removals, dragged walls and runs, and for random edits to twelve mazes.
+- Proved: the tunes that are worked out for an edit's preview are exactly those that the edit ends and begins (`forecast.stet`, `piece.stet`).
+- Proved: pressing the mouse button where you're already pointing doesn't change the previewed edit, even if you're carrying a wall or a chime (`hand.stet`).
+- Only tested: which edit a gesture means, that it's still the same one when you let go, and the preview's words, its drawing and its label's place. `preview.tests` compares the drawing with the result for splits, joins, removals, dragged walls and runs, and for random edits to twelve mazes.
 
 **A visitor whose wall is removed moves to the nearest remaining one.**
 
-- Proved: no change of walls loses a visitor, one whose wall still stands stays put, and any other goes to a wall than which none is nearer (`piece.stet`). They take the side that faces them, and of equally near walls, one that's the shortest step away. If that's a tie too, they take the first in reading order, so only one side will do. That never takes them into a closed room or out of one (`visitors.stet`).
-- Distance runs straight from the visitor's place, a quarter of a panel out from its middle, to a wall's closest point. The claims measure that for themselves, without the code's formula.
+- Proved: no change of walls loses a visitor. One whose wall still stands stays put, and any other goes to the nearest wall, if any is left (`piece.stet`).
+- Proved: they take the side that faces them. Of equally near walls, they take the one that's the shortest step away, and then the first in reading order. The move never takes them into or out of a room that's closed after the change (`visitors.stet`).
+- Distance runs straight from the visitor's place, a quarter of a panel out from its middle, to a wall's closest point.
 - Proved: an invitation adds one visitor, if the wall stands and the maze has room, and a dismissal takes one from the chosen panel. Neither moves anyone else (`piece.stet`).
 
 **Keep tunes playing leaves the walls, the chimes and the old visitors just where they'd be without it.**
@@ -49,8 +54,8 @@ The proofs are about the plain functions that hold the rules, for every maze. Th
 
 **A newcomer never comes to a tune that has a visitor, or that has no chime that you were hearing.**
 
-- Proved: each newcomer is alone on the last beat of a tune that has no visitor once the others have moved, and that has a chime whose tune had one just before (`newcomers.stet`).
-- Proved: with it on, every chime that was being heard is still in a tune with a visitor after a change of walls, unless its wall was removed or the maze ends up full (`newcomers.stet`). No maze has more than twelve visitors (`piece.stet`).
+- Proved: a newcomer comes only to a tune that has no visitor once the others have moved, and that has a chime whose tune had one just before. They come alone, to its last beat (`newcomers.stet`).
+- Proved: with Keep tunes playing on, every chime that was being heard is still in a tune with a visitor after a change of walls, unless its wall was removed or the maze ends up full (`newcomers.stet`). No maze has more than twelve visitors (`piece.stet`).
 - Only tested: which tunes go without when the maze fills up, and how many (`newcomers.tests`, against a slow model that plays the music), the faint visitors, and the minotaur's words.
 
 **Visitors sound whatever hangs where they pass.**
@@ -60,31 +65,33 @@ The proofs are about the plain functions that hold the rules, for every maze. Th
 
 **The score is what's heard.**
 
-- Proved: a tune's melody has a beat for each panel, and each beat holds just what hangs where a visitor would be that many beats after the first (`melody.stet`). The tune that's found for a panel is a listed one that has it, and there's none only if its wall is gone (`circuits.stet`).
+- Proved: a tune's melody has a beat for each panel, in the order that a visitor passes them, and each beat holds just what hangs on its panel (`melody.stet`). Looking up a panel's tune finds the right one, unless its wall is gone (`circuits.stet`).
 - Only tested: the grid's drawing of that melody, its visitors, the lit panel, and when a score follows the walls or closes (`score.tests`, `staff.tests`).
 
 **Writing in a score changes only that tune's chimes.**
 
 - Proved: writing a melody puts each beat's chime or rest on its panel, and changes no wall, no visitor and no other panel (`piece.stet`). A cell hangs its chime, or takes that very one down, and changes no other beat (`melody.stet`).
-- Proved: a line is refused at its first stray character, or else if it has too many beats, and never otherwise. Each beat gets the line's note, its repeat or a rest. An unchanged note keeps its material, and the others take the chosen one (`line.stet`).
-- Only tested: the words of a refusal, how long a typed line stays, and that a change is one step of Undo, saved and shared (`scribe.tests`).
+- Proved: a line is refused at its first stray character, or else if it has too many beats, and never otherwise. Each beat gets the line's note, and a short line repeats or ends in rests, as you chose. An unchanged note keeps its material, and the others take the chosen one (`line.stet`).
+- Only tested: the words of a refusal, when the line keeps what you typed and when it follows the tune, and that a change is one step of Undo, saved and shared (`scribe.tests`).
 
 **Writing a tune's own line back changes nothing, and none of the six buttons loses or adds a chime.**
 
-- Proved: a melody's own line is accepted and gives that melody, whatever the material, and with or without repeats (`line.stet`). Writing a tune's own melody leaves the piece as it was (`piece.stet`).
+- Proved: a tune's own line is accepted, and leaves the maze and its visitors as they were, whatever the material, and with or without Repeat to fill (`line.stet`, `piece.stet`).
 - Proved: each button leaves as many chimes as there were, each on the beat, note and material that it should have. Only Higher with a top C, and Lower with a low C, are refused (`melody.stet`). The beat that the refusal names is only tested.
 
-**Undo and links keep the visitors' places.**
+**Undo doesn't rewind the music, and a link keeps the visitors' places.**
 
-- Proved: skipping ahead, as Undo and Redo do, puts each visitor where that many beats would. Restoring a piece keeps its maze, and is refused only if it has too many visitors. Each keeps their panel, or goes to the nearest wall if theirs is missing (`piece.stet`).
+- Proved: given how many beats have passed, Undo and Redo put each visitor where they'd have walked to in the maze that comes back (`piece.stet`).
+- Proved: once a link or a save has been read, it's refused only if it has more than twelve visitors. Its maze is unchanged, and each visitor keeps their panel, or goes to the nearest wall if theirs is missing (`piece.stet`).
 - Only tested: Undo's history and its count of the beats, and writing and reading a link.
 
 **A maze that you made isn't lost when another replaces it.**
 
-- Proved: setting a maze aside puts it first among your earlier ones, and keeps the 29 newest of the others, apart from any copy of it (`shelf.stet`).
-- Only tested: which mazes count as copies, when one has to be set aside, and the saving itself. `saving.tests` mixes edits, presets, links, Undo and reloads in two tabs.
+- Proved: a maze that's set aside goes first among your earlier ones. The 29 newest of the others stay, apart from any copy of it (`shelf.stet`).
+- Only tested: that a maze is set aside whenever it should be, and the saving itself. `saving.tests` mixes edits, presets, links, Undo and reloads in two tabs, but misses a case in REVIEWS.md that loses a maze.
+- Only tested: which mazes count as copies. Two that differ only in where their visitors stand count as one, even if that changes which tunes play.
 
-The keys, and what stays in view on a small screen, are only tested too. The indexes and sums that aren't proved safe are checked as the page runs.
+The keys, and what stays in view on a small screen, are only tested too. Any index or sum in the code that isn't proved safe is checked as the page runs.
 
 ## Where the brief was silent
 
@@ -97,7 +104,7 @@ The keys, and what stays in view on a small screen, are only tested too. The ind
 - A click on a visitor means whoever was there when the button went down.
 - At most 48 notes ring at once, and the oldest is faded out to make room. If the browser stops the sound, as for a call, the visitors walk on in silence until Pause or Play wakes it.
 - The page opens with the maze that was changed last, in any tab. A shared maze replaces it only once you change something, and Back shows yours again.
-- When a preset, a changed link or another tab replaces a maze of yours, it goes to **Your earlier mazes**, which has the last thirty. Two that differ only in where their visitors stand count as one. A save that can't be read isn't kept.
+- When a preset, a changed link or another tab replaces a maze of yours, it goes to **Your earlier mazes**, which has the last thirty. A save that can't be read isn't kept.
 
 When walls change, with Keep tunes playing on:
 
