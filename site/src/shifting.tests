@@ -1,7 +1,9 @@
 // A click or a tap does what its preview showed, however the maze has moved in the window.
+import random
 import test_tabs { BrowserTab, css, open_tab, wait }
 import ./page_helpers { has_wall, point, wall_count }
-import ./score_helpers { open_score }
+import ./score_helpers { cell, open_score, tab_with_score }
+import ./shapes { Point, is_in_picture, margin, picture_width, side_near, wall_path }
 
 with test_tabs
 
@@ -46,4 +48,97 @@ test "the preview follows back when the wheel turns back" {
   expect label(tab) == "Split 48 → 44 + 6"
   click_in_place(tab)
   expect (wall_count(tab), chime_count(tab)) == (66, 44) and has_wall(tab, "M300 300 L400 300")
+}
+
+// The path of the wall that a click would build or remove.
+fn previewed_wall(tab: BrowserTab) -> Text? {
+  wall = css(".coming-wall, .wall.going")
+  if tab.count(wall) == 0 { none } else { tab.attribute(wall, "d") }
+}
+
+fn expect_only_change(tab: BrowserTab, wall: Text?, steps: fn()) {
+  (count, stood) = (wall_count(tab), has_wall(tab, wall else ""))
+  steps()
+  change = if wall is none { 0 } else if stood { -1 } else { 1 }
+  expect wall_count(tab) == count + change and has_wall(tab, wall else "") == (change == 1)
+}
+
+// `place` is in pixels from the window's top left corner.
+fn wall_under(tab: BrowserTab, place: Point) -> Text? {
+  maze = tab.bounding_box(css("#maze"))
+  at = (place - Point { x: maze.x, y: maze.y }) * (picture_width / maze.width)
+    - Point { x: margin, y: margin }
+  if is_in_picture(at) { wall_path(side_near(at).gap) } else { none }
+}
+
+fn point_in_window(tab: BrowserTab, place: Point) {
+  page = tab.bounding_box(css("body"))
+  tab.point_at(css("body"), place.x - page.x, place.y - page.y)
+}
+
+type Shift = wheel | resize | score_by_keys
+
+fn shift_page(tab: BrowserTab, edit rng: random.Rng) {
+  match Shift.all[rng.below(Shift.all.size)] {
+    :wheel => tab.scroll_by(css("body"), 0.0, F64(rng.below(300) - 150))
+    :resize => tab.resize(1000 + rng.below(500), 600 + rng.below(200))
+    :score_by_keys => tab.press_in(
+      if tab.is_visible("Close the score") {
+        "Close the score"
+      } else {
+        css(".tune:first-child .opener")
+      },
+      "enter",
+    )
+  }
+
+  wait(50ms)
+}
+
+// A session takes seconds, which is too long for generated seeds.
+test "however the page shifts, the preview is what's under the mouse, and a click makes it" {
+  set_time_limit(2m)
+  var rng = random.new(u32(each(0..4)))
+  tab = tab_with_score(12)
+  for _ in 0..5 {
+    // It stays clear of the score, and of the host's place below the maze.
+    place = Point { x: F64(150 + rng.below(300)), y: F64(100 + rng.below(230)) }
+    point_in_window(tab, place)
+    for _ in 0..2 {
+      shift_page(tab, edit rng)
+      expect previewed_wall(tab) == wall_under(tab, place)
+    }
+
+    expect_only_change(tab, previewed_wall(tab), () => click_in_place(tab))
+    tab.press("ctrl+z")
+  }
+}
+
+test "a maze that's scrolled in under the mouse shows its preview" {
+  tab = tab_with_score(12)
+  place = Point { x: 300.0, y: tab.bounding_box(css("#maze")).y - 5.0 }
+  point_in_window(tab, place)
+  expect previewed_wall(tab) is none
+  tab.scroll_by(css("body"), 0.0, 60.0)
+  wait(50ms)
+  expect previewed_wall(tab) is not none and previewed_wall(tab) == wall_under(tab, place)
+}
+
+test "a click does what's previewed, even if the keys put the preview there" {
+  tab = open_tab("/")
+  tab.focus(css("#maze"))
+  point(tab, 350, 300)
+  tab.press("left")
+  expect_only_change(tab, "M200 300 L300 300", () => click_in_place(tab))
+}
+
+test "the panel that's lit is the one that a click writes on, after the grid is scrolled sideways" {
+  tab = tab_with_score(48)
+  tab.hover(cell(5, "low D"))
+  tab.scroll_by(css("#staff"), F64(each(50, 200)), 0.0)
+  wait(50ms)
+  lit = tab.attribute(css(".lit"), "transform")
+  click_in_place(tab)
+  expect tab.attribute(css(".lit"), "transform") == lit
+  expect tab.attribute(cell(5, "low D"), "aria-pressed") == "false" and tab.is_enabled("Undo")
 }
