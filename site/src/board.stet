@@ -24,6 +24,7 @@ pub view Board() {
     class.ready={editor.intent is not none}
     on.keydown={keys.press_on_maze(event)}
     on.blur={editor.withdraw()}
+    on.pointerenter={editor.pointer_enter(event)}
     on.pointerdown={editor.pointer_down(event)}
     on.pointermove={editor.pointer_move(event)}
     on.pointerup={editor.pointer_up(event)}

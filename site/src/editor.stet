@@ -1,10 +1,12 @@
 // Connects the pointer and the keyboard to the minotaur's hand, and the hand to the song.
+import browser
+import page { Rect }
 import ./chime { Chime }
 import ./forecast { Tense }
 import ./hand { Hand, Steer, Tool }
 import ./piece { Edit }
 import ./player
-import ./shapes { Point, margin, picture_width }
+import ./shapes { Point, margin, picture_width, side_near, side_point }
 import ./song { Song }
 import ./studio
 import ./words { advice, describe, newcomer_news }
@@ -14,6 +16,10 @@ pub var chosen_chime = Chime { material: :bronze, pitch: 7 }
 
 // Whether the keyboard moved the hand last.
 pub var is_steering = false
+
+// Where the pointer is in the window, while it's on the maze. It's in the screen's own pixels,
+// which stay put when the page is zoomed.
+var pointer_place: Point? = none
 
 // The pointer that's down. Any other finger is ignored until it lifts.
 var pressing_pointer: Int? = none
@@ -67,21 +73,60 @@ pub fn open(song: Song) {
   studio.open_song(song)
 }
 
+fn place_of(event: PointerEvent) -> Point {
+  Point { x: event.client_x, y: event.client_y } * window.device_pixel_ratio
+}
+
+// `offset` is in pixels from the corner of a maze that's drawn this wide.
+fn picture_point(offset: Point, width: F64) -> Point {
+  offset * (picture_width / width) - Point { x: margin, y: margin }
+}
+
 fn point_of(event: PointerEvent) -> Point {
-  Point { x: event.x, y: event.y } * (picture_width / event.width) - Point { x: margin, y: margin }
+  picture_point(Point { x: event.x, y: event.y }, event.width)
 }
 
 fn is_second_finger(event: PointerEvent) -> Bool { (@pressing_pointer else event.id) != event.id }
 
+// A browser sends no move when the maze scrolls or shifts under a pointer that's at rest.
+task follow_maze {
+  run while @pointer_place is not none
+
+  await page.watch_rect("#maze", drawn => if drawn is some(box) { maze_moved(box) })
+}
+
+fn maze_moved(box: Rect) {
+  place = @pointer_place else return
+  if @is_steering and @hand.over is not none { return }
+  offset = place / window.device_pixel_ratio - Point { x: box.x, y: box.y }
+  move_hand(picture_point(offset, box.width))
+}
+
+pub fn pointer_enter(event: PointerEvent) {
+  if not is_second_finger(event) { @pointer_place = place_of(event) }
+}
+
 pub fn pointer_down(event: PointerEvent) {
   if event.button != 0 or event.ctrl or is_second_finger(event) { return }
+  point = pressed_point(event)
   @pressing_pointer = event.id
   @report = none
-  @hand.press(point_of(event), studio.song.piece)
+  @hand.press(point, studio.song.piece)
+}
+
+// A pointer that hasn't moved presses on what's previewed, even if that's somewhere else, as it is
+// after the arrow keys, or for a frame after a scroll.
+fn pressed_point(event: PointerEvent) -> Point {
+  point = point_of(event)
+  (some(place), some(side), none) = (@pointer_place, @hand.over, @report) else return point
+  is_at_rest = place.distance_to(place_of(event)) < 2.0
+  if is_at_rest and side != side_near(point) { side_point(side) } else { point }
 }
 
 pub fn pointer_move(event: PointerEvent) {
-  if not is_second_finger(event) { move_hand(point_of(event)) }
+  if is_second_finger(event) { return }
+  @pointer_place = place_of(event)
+  move_hand(point_of(event))
 }
 
 pub fn pointer_up(event: PointerEvent) {
@@ -93,6 +138,7 @@ pub fn pointer_gone(event: PointerEvent) {
 
   // A finger leaves whenever it lifts, and what it did should stay there to be read.
   if not event.touch { @report = none }
+  @pointer_place = none
   @pressing_pointer = none
   @hand = Hand(@hand.tool)
 }

@@ -9,6 +9,10 @@ import ./studio
 // How many beats Page Up and Page Down move by.
 const page_beats = 8
 
+// Whether it was the wheel that last scrolled the grid. Keys can also scroll a cell under a pointer
+// that's at rest, and then it's their own column that stays lit.
+var is_wheeling = false
+
 pub view Staff(circuit: Circuit) {
   // Tab stops at just one cell, which is the one that was last used, unless the tune has shrunk.
   var last_beat = 0
@@ -19,6 +23,7 @@ pub view Staff(circuit: Circuit) {
 
   fn enter(beat: Int, pitch: Pitch) {
     (@last_beat, @cursor_pitch) = (beat, pitch)
+    @is_wheeling = false
     scribe.point_at(beat)
   }
 
@@ -48,6 +53,7 @@ pub view Staff(circuit: Circuit) {
   <div
     id="staff"
     on.keydown={steer(event)}
+    on.wheel={@is_wheeling = true}
     on.pointerleave={if not event.touch { scribe.point_at(none) }}
     on.focusout={scribe.point_at(none)}
   >
@@ -120,8 +126,10 @@ view Row(pitch: Pitch, cursor_beat: Int?, on.enter: Int) {
 view Cell(beat: Int, pitch: Pitch, hanging: Chime?, has_cursor: Bool, on.enter) {
   live material = if hanging is some(chime) { ", {chime.material.name}" } else { "" }
 
-  // This waits for the pointer to move, since keys can scroll a cell under one that's at rest.
-  <td on.pointermove={scribe.point_at(beat)}>
+  <td
+    on.pointermove={scribe.point_at(beat)}
+    on.pointerenter={if @is_wheeling { scribe.point_at(beat) }}
+  >
     <button
       id="cell-{beat}-{pitch}"
       class="plain"
