@@ -1,8 +1,9 @@
-import test_tabs { BrowserTab, css, open_blank_tab, open_tab }
+import test_tabs { BrowserTab, css, open_tab }
 import ./page_helpers { click_at, lengths, open_maze, point, press_at }
 import ./presets { Preset }
 import ./score_helpers {
-  cell, chimes_in_score, grid_reads, open_score, score_beats, tab_with_score, walked_beats,
+  cell, chimes_in_score, grid_reads, open_score, score_beats, tab_with_score, touch_tab_with_score,
+  walked_beats,
 }
 import ./song_code { encode }
 
@@ -117,15 +118,6 @@ test "the maze stays in view and usable beside a score, in any window" {
 
   click_at(tab, 350, 300)
   expect score_beats(tab) == 44
-}
-
-fn touch_tab_with_score(width: Int, height: Int) -> BrowserTab {
-  tab = open_blank_tab()
-  tab.add_touch_screen()
-  tab.visit("/")
-  tab.resize(width, height)
-  open_score(tab, 12)
-  tab
 }
 
 // Each is wholly in the window, and none lies over another.

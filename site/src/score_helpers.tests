@@ -1,5 +1,5 @@
 // Steps and questions that the score's tests share. Beats are counted from 1, as on the page.
-import test_tabs { BrowserTab, css, open_tab }
+import test_tabs { BrowserTab, css, open_blank_tab, open_tab }
 
 pub fn open_score(tab: BrowserTab, beats: Int) {
   tab.click("Open the score of the tune of {beats} beats")
@@ -9,6 +9,15 @@ pub fn open_score(tab: BrowserTab, beats: Int) {
 pub fn tab_with_score(beats: Int) -> BrowserTab {
   tab = open_tab("/")
   open_score(tab, beats)
+  tab
+}
+
+pub fn touch_tab_with_score(width: Int, height: Int) -> BrowserTab {
+  tab = open_blank_tab()
+  tab.add_touch_screen()
+  tab.visit("/")
+  tab.resize(width, height)
+  open_score(tab, 12)
   tab
 }
 

@@ -1,8 +1,8 @@
 // A click or a tap does what its preview showed, however the maze has moved in the window.
 import random
 import test_tabs { BrowserTab, css, open_tab, wait }
-import ./page_helpers { has_wall, point, wall_count }
-import ./score_helpers { cell, open_score, tab_with_score }
+import ./page_helpers { has_wall, point, said, wall_count }
+import ./score_helpers { cell, open_score, tab_with_score, touch_tab_with_score }
 import ./shapes { Point, is_in_picture, margin, picture_width, side_near, wall_path }
 
 with test_tabs
@@ -141,4 +141,22 @@ test "the panel that's lit is the one that a click writes on, after the grid is 
   click_in_place(tab)
   expect tab.attribute(css(".lit"), "transform") == lit
   expect tab.attribute(cell(5, "low D"), "aria-pressed") == "false" and tab.is_enabled("Undo")
+}
+
+test "on a phone that's on its side, the maze stays still under a finger, and the wall goes" {
+  set_time_limit(2m)
+  tab = touch_tab_with_score(each(740, 800), 360)
+  tab.scroll_by(css("#score-top"), 0.0, 5000.0)
+  maze = tab.bounding_box(css("#maze"))
+  tab.finger_down(css("#maze"), 200.0, 150.0)
+  expect tab.bounding_box(css("#maze")) == maze
+  expect said(tab)
+    == "Removing this wall splits a tune of 48 beats into 32 and 14. 1 visitor moves to the nearest wall. 1 new visitor comes."
+
+  slip = F64(each(0, 1, 3)) * picture_width / maze.width
+  tab.finger_move(css("#maze"), 200.0 + slip, 150.0)
+  tab.finger_up()
+  expect said(tab)
+    == "Done. Removing that wall split a tune of 48 beats into 32 and 14. 1 visitor moved to the nearest wall. 1 new visitor came."
+  expect wall_count(tab) == 64 and not has_wall(tab, "M200 100 L200 200")
 }
