@@ -71,9 +71,14 @@ fn wall_under(tab: BrowserTab, place: Point) -> Text? {
   if is_in_picture(at) { wall_path(side_near(at).gap) } else { none }
 }
 
-fn point_in_window(tab: BrowserTab, place: Point) {
+fn on_page(tab: BrowserTab, place: Point) -> Point {
   page = tab.bounding_box(css("body"))
-  tab.point_at(css("body"), place.x - page.x, place.y - page.y)
+  place - Point { x: page.x, y: page.y }
+}
+
+fn point_in_window(tab: BrowserTab, place: Point) {
+  at = on_page(tab, place)
+  tab.point_at(css("body"), at.x, at.y)
 }
 
 type Shift = wheel | resize | score_by_keys
@@ -159,4 +164,64 @@ test "on a phone that's on its side, the maze stays still under a finger, and th
   expect said(tab)
     == "Done. Removing that wall split a tune of 48 beats into 32 and 14. 1 visitor moved to the nearest wall. 1 new visitor came."
   expect wall_count(tab) == 64 and not has_wall(tab, "M200 100 L200 200")
+}
+
+test "in any window, the minotaur's words fit their place, and never move the maze" {
+  set_time_limit(2m)
+  (width, height) = each((568, 320), (740, 360), (320, 640), (390, 1100), (900, 540), (1280, 720))
+  tab = touch_tab_with_score(width, height)
+  for has_score in [true, false] {
+    if not has_score { tab.click("Close the score") }
+
+    // These keys bring the hand to the wall from (2, 1) to (2, 2), of which he has much to say.
+    for key in ["left", "left", "left", "up", "up", "t"] { tab.press_in(css("#maze"), key) }
+    tab.scroll_by(css("body"), 0.0, 5000.0)
+    (maze, host) = (tab.bounding_box(css("#maze")), tab.bounding_box(css(".host")))
+    for key in ["v", "c", "w"] {
+      tab.press(key)
+      expect tab.bounding_box(css("#maze")) == maze and tab.bounding_box(css(".host")) == host
+      expect tab.bounding_box(css(".speech")).height <= host.height
+    }
+
+    expect said(tab).starts_with("Removing this wall splits a tune of 48 beats into 32 and 14.")
+    tab.focus("Play")
+  }
+}
+
+test "a press that barely slips is still a click, however the page shifts while it's down" {
+  set_time_limit(2m)
+  (is_finger, by_wheel) = (each(false, true), each(false, true))
+  var rng = random.new(u32(2 * Int(is_finger) + Int(by_wheel)))
+  tab = tab_with_score(12)
+  for round in 0..3 {
+    place = Point { x: F64(150 + rng.below(300)), y: F64(130 + rng.below(200)) }
+    if is_finger {
+      at = on_page(tab, place)
+      tab.finger_down(css("body"), at.x, at.y)
+    } else {
+      point_in_window(tab, place)
+      tab.pointer_down()
+    }
+
+    wall = previewed_wall(tab)
+    expect wall == wall_under(tab, place)
+    if by_wheel {
+      tab.scroll_by(css("body"), 0.0, if round % 2 == 0 { 70.0 } else { -70.0 })
+    } else {
+      tab.resize(if round % 2 == 0 { 1500 } else { 1280 }, 800)
+    }
+
+    wait(50ms)
+    slipped = place + Point { x: F64(rng.below(4)), y: 1.0 }
+    expect_only_change(tab, wall, () => if is_finger {
+      to = on_page(tab, slipped)
+      tab.finger_move(css("body"), to.x, to.y)
+      tab.finger_up()
+    } else {
+      point_in_window(tab, slipped)
+      tab.pointer_up()
+    })
+
+    tab.press("ctrl+z")
+  }
 }
