@@ -14,8 +14,12 @@ main { display: flex; justify-content: center; gap: 1.25rem }
 
 .board { container-type: inline-size }
 
-.host { display: flex; align-items: center; gap: 0.75rem; min-height: 4.25rem; margin-top: 0.5rem }
-.speech { margin: 0; color: #f4e6d2; font-size: 1.05rem; line-height: 1.35 }
+/* The minotaur's place has one height whatever he says, or his words could move the maze under a finger. */
+.host { --full-size: 1.05rem; display: flex; flex: none; align-items: safe center; gap: 0.75rem; height: 4.25rem; margin-top: 0.5rem; overflow-y: auto; container-type: inline-size }
+
+/* So they shrink to fit in three, four or five lines, and only then scroll. --one-line is about the size that would fit in one. */
+.speech { --one-line: calc((100cqw - 4.5rem) * 1.7 / var(--letters)); margin: 0; color: #f4e6d2; line-height: 1.25 }
+.speech { font-size: max(min(3 * var(--one-line), var(--full-size)), min(4 * var(--one-line), 0.84rem), 0.68rem) }
 
 /* The side is as tall as the stage, and scrolls if it needs more. */
 aside { display: flex; flex: 0 0 20.5rem; flex-direction: column; gap: 0.75rem; contain: size; overflow-y: auto }
@@ -28,7 +32,7 @@ main :global(h2) { margin: 0 0 0 0.3rem; color: #f4d9b8; font-size: 1.2rem; font
   h1 { width: 100% }
   main { flex-direction: column; gap: 0.5rem }
   .stage { flex: none; align-self: center; width: 100% }
-  .speech { font-size: 0.95rem }
+  .host { --full-size: 0.95rem }
   aside { flex: none; contain: none }
 }
 

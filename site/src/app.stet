@@ -29,7 +29,11 @@ view Page() {
         <div class="board"><Board/></div>
         <div class="host">
           <Minotaur/>
-          <p class="speech" aria-live={if editor.is_steering { "polite" } else { "off" }}>
+          <p
+            class="speech"
+            style.--letters={editor.speech.size}
+            aria-live={if editor.is_steering { "polite" } else { "off" }}
+          >
             {editor.speech}
           </p>
         </div>

@@ -3,7 +3,7 @@ import browser
 import page { Rect }
 import ./chime { Chime }
 import ./forecast { Tense }
-import ./hand { Hand, Steer, Tool }
+import ./hand { Hand, Steer, Tool, drag_threshold }
 import ./piece { Edit }
 import ./player
 import ./shapes { Point, margin, picture_width, side_near, side_point }
@@ -21,8 +21,10 @@ pub var is_steering = false
 // which stay put when the page is zoomed.
 var pointer_place: Point? = none
 
-// The pointer that's down. Any other finger is ignored until it lifts.
-var pressing_pointer: Int? = none
+// The pointer that's down, and the place where it went down. Any other finger is ignored until it
+// lifts.
+data Press { id: Int, place: Point }
+var press: Press? = none
 
 // What the last edit did. It shows until the hand moves on, since a preview there would only offer
 // to undo the edit, and would hide its result.
@@ -77,47 +79,57 @@ fn place_of(event: PointerEvent) -> Point {
   Point { x: event.client_x, y: event.client_y } * window.device_pixel_ratio
 }
 
-// `offset` is in pixels from the corner of a maze that's drawn this wide.
-fn picture_point(offset: Point, width: F64) -> Point {
-  offset * (picture_width / width) - Point { x: margin, y: margin }
+fn maze_box(event: PointerEvent) -> Rect {
+  (x, y) = (event.client_x - event.x, event.client_y - event.y)
+  Rect { x, y, width: event.width, height: event.height }
 }
 
-fn point_of(event: PointerEvent) -> Point {
-  picture_point(Point { x: event.x, y: event.y }, event.width)
+// The point of the picture that's at this place, when the maze is drawn in this box.
+fn point_under(place: Point, box: Rect) -> Point {
+  offset = place / window.device_pixel_ratio - Point { x: box.x, y: box.y }
+  offset * (picture_width / box.width) - Point { x: margin, y: margin }
 }
 
-fn is_second_finger(event: PointerEvent) -> Bool { (@pressing_pointer else event.id) != event.id }
+fn is_second_finger(event: PointerEvent) -> Bool { (@press?.id else event.id) != event.id }
 
 // A browser sends no move when the maze scrolls or shifts under a pointer that's at rest.
 task follow_maze {
   run while @pointer_place is not none
 
-  await page.watch_rect("#maze", drawn => if drawn is some(box) { maze_moved(box) })
+  await page.watch_rect("#maze", drawn => {
+    keys_have_hand = @is_steering and @hand.over is not none
+    if drawn is some(box) and not keys_have_hand { follow_pointer(box) }
+  })
 }
 
-fn maze_moved(box: Rect) {
-  place = @pointer_place else return
-  if @is_steering and @hand.over is not none { return }
-  offset = place / window.device_pixel_ratio - Point { x: box.x, y: box.y }
-  move_hand(picture_point(offset, box.width))
+fn follow_pointer(box: Rect) {
+  point = point_under(@pointer_place else return, box)
+
+  // Only the pointer's own travel makes a press into a drag, and never the maze's.
+  if @hand.is_pressing() and @press is some(press) {
+    if point.distance_to(point_under(press.place, box)) < drag_threshold { return }
+  }
+
+  move_hand(point)
 }
 
+// A finger isn't anywhere until it's down.
 pub fn pointer_enter(event: PointerEvent) {
-  if not is_second_finger(event) { @pointer_place = place_of(event) }
+  if not event.touch and not is_second_finger(event) { @pointer_place = place_of(event) }
 }
 
 pub fn pointer_down(event: PointerEvent) {
   if event.button != 0 or event.ctrl or is_second_finger(event) { return }
-  point = pressed_point(event)
-  @pressing_pointer = event.id
+  @hand.press(pressed_point(event), studio.song.piece)
+  @pointer_place = place_of(event)
+  @press = Press { id: event.id, place: place_of(event) }
   @report = none
-  @hand.press(point, studio.song.piece)
 }
 
 // A pointer that hasn't moved presses on what's previewed, even if that's somewhere else, as it is
 // after the arrow keys, or for a frame after a scroll.
 fn pressed_point(event: PointerEvent) -> Point {
-  point = point_of(event)
+  point = point_under(place_of(event), maze_box(event))
   (some(place), some(side), none) = (@pointer_place, @hand.over, @report) else return point
   is_at_rest = place.distance_to(place_of(event)) < 2.0
   if is_at_rest and side != side_near(point) { side_point(side) } else { point }
@@ -126,11 +138,11 @@ fn pressed_point(event: PointerEvent) -> Point {
 pub fn pointer_move(event: PointerEvent) {
   if is_second_finger(event) { return }
   @pointer_place = place_of(event)
-  move_hand(point_of(event))
+  follow_pointer(maze_box(event))
 }
 
 pub fn pointer_up(event: PointerEvent) {
-  if @pressing_pointer == event.id { release() }
+  if @press?.id == event.id { release() }
 }
 
 pub fn pointer_gone(event: PointerEvent) {
@@ -139,7 +151,7 @@ pub fn pointer_gone(event: PointerEvent) {
   // A finger leaves whenever it lifts, and what it did should stay there to be read.
   if not event.touch { @report = none }
   @pointer_place = none
-  @pressing_pointer = none
+  @press = none
   @hand = Hand(@hand.tool)
 }
 
@@ -183,6 +195,6 @@ pub fn withdraw() {
 // Opens the hand without changing anything.
 pub fn let_go() {
   @hand = Hand(@hand.tool, over: @hand.over)
-  @pressing_pointer = none
+  @press = none
   @report = none
 }

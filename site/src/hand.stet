@@ -19,10 +19,11 @@ pub type Hand { pub readonly tool: Tool, pub readonly over: Side? = none, grip: 
 
 pub fn Hand.new(tool: Tool, over: Side? = none) -> Hand { Hand { tool, over } }
 
+pub fn Hand.is_pressing(self) -> Bool { @grip is :pressing(_, _) }
 pub fn Hand.is_dragging(self) -> Bool { @grip is :laying(_, _) | :carrying(_) }
 
 // A press that strays less than this is still a click.
-const drag_threshold = 20.0
+pub const drag_threshold = 20.0
 
 pub fn Hand.press(edit self, at: Point, piece: Piece) {
   claim @over == side_near(at)

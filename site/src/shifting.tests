@@ -137,6 +137,13 @@ test "a click does what's previewed, even if the keys put the preview there" {
   expect_only_change(tab, "M200 300 L300 300", () => click_in_place(tab))
 }
 
+test "a finger has a preview of its own, wherever the keys had put one" {
+  tab = open_tab("/")
+  tab.press_in(css("#maze"), "left")
+  tab.finger_down(css("#maze"), 350.0, 300.0)
+  expect_only_change(tab, "M300 300 L400 300", () => tab.finger_up())
+}
+
 test "the panel that's lit is the one that a click writes on, after the grid is scrolled sideways" {
   tab = tab_with_score(48)
   tab.hover(cell(5, "low D"))
