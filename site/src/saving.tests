@@ -1,6 +1,8 @@
 import random
 import test_tabs { BrowserTab, css, open_blank_tab, open_tab }
-import ./page_helpers { first_maze_lengths, lengths, open_maze }
+import ./page_helpers {
+  click_at, first_maze_lengths, first_maze_walls, lengths, open_maze, wall_count,
+}
 import ./presets { Preset }
 
 with test_tabs
@@ -38,6 +40,29 @@ test "a maze that you made can be had back after a preset, a link or an older ta
   open_maze(tab, "Your earlier mazes")
   tab.click("66 walls and 44 chimes, at 200")
   expect lengths(tab) == "26 24 24 20 14 12 6 6"
+}
+
+fn link_from(tab: BrowserTab) -> Text {
+  tab.click("Share")
+  link = "/#{tab.value("Link").cut('#').1 else ""}"
+  tab.click("Close")
+  link
+}
+
+test "Undo from a link to the maze that another tab saved doesn't erase it" {
+  (tab, other) = (open_tab("/"), open_tab("/"))
+  click_at(other, 350, 300)
+  link = link_from(other)
+  other.close()
+  tab.visit(link)
+  expect wall_count(tab) == 66
+  tab.click("Undo")
+  expect wall_count(tab) == first_maze_walls
+
+  tab.reload()
+  open_maze(tab, "Your earlier mazes")
+  tab.click("66 walls and 44 chimes, at 200")
+  expect wall_count(tab) == 66
 }
 
 test "neither editing your maze nor looking through the presets adds to the earlier ones" {
