@@ -96,34 +96,91 @@ fn tempos_kept(tab: BrowserTab) -> List<Int> {
   codes.filter_map(code => Int((try decode(code)).tempo))
 }
 
-type Move = change | open_preset | follow_link | undo | redo | reload
+type Move =
+  | change
+  | open_preset
+  | open_earlier
+  | follow_link
+  | follow_own_link
+  | back
+  | undo
+  | redo
+  | reload
 
-// Each change makes a maze with a tempo of its own, which no preset has.
-test "whatever two tabs do, a maze is kept until it's changed or undone" {
-  set_time_limit(120s)
-  var rng = random.new(u32(each(0..8)))
-  tabs = [open_tab("/"), open_tab("/")]
-  var unused: List<Int> = [60, 70, 80, 90, 100, 110, 120, 130, 140, 150, 160, 180, 190]
+// What a test knows of one tab. `changes` has each tempo that was changed there, with those that it
+// went on to have, since a run of changes may be one step of Undo.
+data Sitting { tab: BrowserTab, changes: List<(Int, Int)> = [], links_behind: Int = 0 }
+
+fn Sitting.tempo(self) -> Int { @tab.value("Tempo").to_int() else panic("no tempo") }
+
+fn Sitting.change(edit self, tempo: Int) {
+  from = @tempo()
+  origins = [from] + @changes.filter(change => change.1 == from).map(change => change.0)
+  for origin in origins { @changes.push((origin, tempo)) }
+  @tab.type("Tempo", "{tempo}")
+}
+
+fn Sitting.follow(edit self, link: Str) {
+  if @tab.address() != link { @links_behind += 1 }
+  @tab.visit(link)
+}
+
+// Makes each move in tab 0 or 1. Each change makes a maze with a tempo of its own, which no preset
+// has. It has to be kept until it's changed itself, or until Undo or Redo goes across a change.
+fn expect_nothing_lost(turns: [(Int, Move)]) {
+  var sittings = [Sitting { tab: open_tab("/") }, Sitting { tab: open_tab("/") }]
+  var unused = List.filled_by(30, i => 60 + 10 * i)
+  unused.retain(tempo => not Preset.all.any(preset => preset.song().tempo == tempo))
   var made = List<Int>()
-  for _ in 0..20 {
-    tab = tabs[rng.below(2)]
-    move = Move.all[rng.below(Move.all.size)]
-    if move is :change | :undo | :redo { made.retain(tempo => "{tempo}" != tab.value("Tempo")) }
+  for (which, move) in turns {
+    edit sitting = sittings[which]
+    (tab, before) = (sitting.tab, sitting.tempo())
+    owed = tempos_kept(tab).filter(tempo => made.has(tempo))
     match move {
-      :change => if unused.pop() is some(tempo) {
-        tab.type("Tempo", "{tempo}")
+      :change => {
+        tempo = unused.pop() else panic("out of tempos")
+        sitting.change(tempo)
         made.push(tempo)
+        expect tempos_kept(tab).has(tempo)
       }
       :open_preset => open_maze(tab, "The bull dance")
-      :follow_link => tab.visit("/#{encode(Preset.seikilos.song())}")
+      :open_earlier => if tempos_kept(tab).size > 1 {
+        open_maze(tab, "Your earlier mazes")
+        tab.click(css("[role=menuitem]", showing: ", at {tempos_kept(tab)[0]}"))
+      }
+      :follow_link => sitting.follow("/#{encode(Preset.seikilos.song())}")
+      :follow_own_link => if tab.stored(:local, "song") is some(code) { sitting.follow("/#{code}") }
+      :back => if sitting.links_behind > 0 {
+        sitting.links_behind -= 1
+        tab.back()
+      }
       :undo => tab.press("ctrl+z")
       :redo => tab.press("ctrl+shift+z")
       :reload => tab.reload()
     }
 
+    after = sitting.tempo()
+    is_change = move is :change | :undo | :redo
+      and (sitting.changes.has((before, after)) or sitting.changes.has((after, before)))
     kept = tempos_kept(tab)
-    expect made.filter(tempo => not kept.has(tempo)) == []
+    expect owed.filter(tempo => not kept.has(tempo) and not (is_change and tempo == before)) == []
   }
+}
+
+test "whatever two tabs do, a maze is kept until it's changed or its change is undone" {
+  set_time_limit(120s)
+  var rng = random.new(u32(each(0..8)))
+  expect_nothing_lost(List.filled_by(20, _ => (rng.below(2), Move.all[rng.below(Move.all.size)])))
+}
+
+test "neither Undo nor Redo loses a maze across any way of opening one, whichever tab made it" {
+  set_time_limit(120s)
+  var moves: List<Move> =
+    each([:open_preset], [:open_earlier], [:follow_link], [:follow_own_link], [:follow_link, :back])
+  if each(false, true) { moves.push(:change) }
+  moves += List.filled(moves.size, Move.undo) + List.filled(moves.size, Move.redo)
+  tab = each(0..2)
+  expect_nothing_lost([(0, Move.change), (1, Move.change)].list() + moves.map(move => (tab, move)))
 }
 
 test "a save that can't be read gives the first maze" {
