@@ -31,7 +31,11 @@ pub var keeps_playing = true
 // How many beats have been played since the page opened.
 pub var beat: Size = 0
 
-data Snapshot { song: Song, beat: Size, is_borrowed: Bool }
+// How many songs were opened on the way to this one. A step of the history that keeps the count is
+// a change to one song, and any other puts one song in another's place.
+var openings = 0
+
+data Snapshot { song: Song, beat: Size, is_borrowed: Bool, openings: Int }
 
 var history = History<Snapshot>.new(max_steps: 200)
 
@@ -77,21 +81,26 @@ fn replace_song(changed: Song) {
 
 pub fn open_song(other: Song) {
   if other == @song { return }
-  close_score()
   record_change()
+  leave_song()
   adopt(other, none)
 }
 
 pub fn borrow_song(shared: Song) {
-  close_score()
   @history.record(snapshot())
+  leave_song()
   show(shared, true)
 }
 
 pub fn give_back_song() {
-  close_score()
   @history.record(snapshot())
+  leave_song()
   show(own_song(), false)
+}
+
+fn leave_song() {
+  close_score()
+  @openings += 1
 }
 
 fn own_song() -> Song { saving.saved_song() else Preset.thread.song() }
@@ -107,7 +116,7 @@ pub fn redo_change() {
 }
 
 fn snapshot() -> Snapshot {
-  Snapshot { song: @song, beat: @beat, is_borrowed: @is_borrowed }
+  Snapshot { song: @song, beat: @beat, is_borrowed: @is_borrowed, openings: @openings }
 }
 
 // A change makes a borrowed song your own, and it stays yours if that's undone.
@@ -118,7 +127,9 @@ fn record_change() {
 // The visitors go to where they'd have walked to by now, so that Undo doesn't rewind the music.
 fn return_to(take earlier: Snapshot) {
   earlier.song.piece.skip_ahead(@beat - earlier.beat)
-  if earlier.is_borrowed { show(earlier.song, true) } else { adopt(earlier.song, @song) }
+  edited = if earlier.openings == @openings { some(@song) } else { none }
+  @openings = earlier.openings
+  if earlier.is_borrowed { show(earlier.song, true) } else { adopt(earlier.song, edited) }
 }
 
 fn adopt(changed: Song, edited: Song?) {
