@@ -1,4 +1,4 @@
-import test_tabs { becomes_true, css, open_tab, wait }
+import test_tabs { BrowserTab, becomes_true, css, open_tab, wait }
 import ./grid
 import ./page_helpers { chime_at, click_at, lengths }
 import ./presets { Preset }
@@ -136,6 +136,35 @@ test "what's typed outlasts edits and beats, until Escape or another score" {
   tab.click("Close the score")
   open_score(tab, 14)
   expect reads(tab) == ".............." and refusal(tab) == ""
+}
+
+fn tab_after_writing_and_ctrl_z() -> BrowserTab {
+  tab = tab_with_score(12)
+  tab.type("Line", "CDE")
+  tab.press("enter")
+  tab.press("ctrl+z")
+  tab
+}
+
+test "the line goes on following the tune after a Ctrl+Z in it that changes nothing" {
+  tab = tab_after_writing_and_ctrl_z()
+  tab.click("Undo")
+  expect tab.value("Line") == "C.G. G.C. G..G"
+  tab.click(cell(2, "low C"))
+  expect tab.value("Line") == "CcG. G.C. G..G"
+  tab.click("Write")
+  expect reads(tab) == "CcG.G.C.G..G" and tab.count(css(".chime")) == 45
+}
+
+test "what's typed after that Ctrl+Z still stays" {
+  tab = tab_after_writing_and_ctrl_z()
+  tab.click("Later")
+  expect tab.value("Line") == ".CDE .... ...."
+  tab.type("Line", "GAB")
+  tab.click(cell(6, "low C"))
+  expect tab.value("Line") == "GAB"
+  tab.click("Write")
+  expect tab.value("Line") == "GAB. .... ...."
 }
 
 test "writing inside a room leaves the tune on the other side of its walls alone" {
