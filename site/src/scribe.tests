@@ -1,3 +1,4 @@
+import random
 import test_tabs { BrowserTab, becomes_true, css, open_tab, wait }
 import ./grid
 import ./page_helpers { chime_at, click_at, lengths }
@@ -165,6 +166,30 @@ test "what's typed after that Ctrl+Z still stays" {
   expect tab.value("Line") == "GAB"
   tab.click("Write")
   expect tab.value("Line") == "GAB. .... ...."
+}
+
+// This reads the grid, and holds as long as the tune has no top C.
+fn tunes_line(tab: BrowserTab) -> Text {
+  grid_reads(tab).bytes.chunks(4).map(group => group.utf8_lossy()).join(" ")
+}
+
+// A session takes seconds, which is too long for generated seeds.
+test "whatever keys were pressed in it, a line that reads as its tune follows it, and no other does" {
+  set_time_limit(120s)
+  var rng = random.new(u32(each(0..4)))
+  tab = tab_with_score(12)
+  strokes = ["d", "d backspace", "d ctrl+z", "ctrl+a e enter", "ctrl+z", "ctrl+shift+z", "escape"]
+  for _ in 0..6 {
+    tab.press_in("Line", "end")
+    for _ in 0..2 {
+      for key in strokes[rng.below(strokes.size)].split(' ') { tab.press(key) }
+    }
+
+    shown = tab.value("Line")
+    is_changed = shown != tunes_line(tab)
+    tab.click("Later")
+    expect tab.value("Line") == if is_changed { shown } else { tunes_line(tab) }
+  }
 }
 
 test "writing inside a room leaves the tune on the other side of its walls alone" {
