@@ -59,7 +59,7 @@ view LineForm() {
       autocorrect="off"
       spellcheck="false"
       value={scribe.line}
-      on.input={scribe.set_draft(value)}
+      on.input={scribe.type_line(value)}
       on.keydown.escape={scribe.set_draft(none)}
     />
     <button>"Write"</button>

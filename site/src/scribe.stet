@@ -67,6 +67,13 @@ pub fn toggle(beat: Int, pitch: Pitch) {
   if changed[beat] is not none { player.try_out(chime) }
 }
 
+// A browser reports some keys as input though they change nothing, as Ctrl+Z may. And a line that's
+// been changed back to its tune's has nothing left to write.
+pub fn type_line(typed: Str) {
+  if typed == @line { return }
+  set_draft(if typed == line_of(@melody) { none } else { typed })
+}
+
 pub fn set_draft(typed: Text?) {
   @draft = typed
   @refusal = ""
