@@ -1,5 +1,7 @@
-import test_tabs { open_tab, wait }
+import test_tabs { BrowserTab, open_tab, wait }
 import ./page_helpers { visitors_at }
+import ./score_helpers { open_score, walked_beats }
+import ./speaker_helpers { Ear, Listener, TimedSilence }
 
 with test_tabs
 
@@ -45,4 +47,45 @@ test "playing one beat pauses the music" {
   tab.click("Play one beat")
   wait(5s)
   expect tab.is_visible("Play") and visitors_at(tab, 150, -25) == 1
+}
+
+// Its one tune is cdef gabC, at 200 beats a minute, and its visitor is on the last beat.
+fn tab_with_scale() -> BrowserTab {
+  tab = open_tab("/#AQAAyAQBAAEIAgIHBAMGBgQFAA")
+  open_score(tab, 8)
+  tab
+}
+
+// In hertz, in the order that they began. No two may begin together.
+fn pitches_heard() -> Text {
+  notes = Ear.hear.calls.map(call => call.args).sorted_by(heard => heard.start)
+  for i in 1..notes.size { expect notes[i - 1].start < notes[i].start }
+  notes.map(heard => heard.note.frequency.to_fixed(0)).join(" ")
+}
+
+const c_d_e_f = "262 294 330 349"
+
+// The visitor steps onto beat 3 after 750 ms, and its e rings after 900.
+test "one beat that's played during the music comes after the note that was due"
+    with Ear = Listener {}, Speaker = TimedSilence {} {
+  tab = tab_with_scale()
+  tab.click("Play")
+  wait(each(760ms, 890ms))
+  expect walked_beats(tab) == "3"
+  if each(true, false) { tab.press("b") } else { tab.click("Play one beat") }
+  wait(2s)
+  expect pitches_heard() == c_d_e_f and tab.is_visible("Play") and walked_beats(tab) == "4"
+}
+
+test "one beat that's played just after Pause comes after the note that was due"
+    with Ear = Listener {}, Speaker = TimedSilence {} {
+  tab = tab_with_scale()
+  tab.type("Tempo", "60")
+  tab.click("Play")
+  wait(2550ms)
+  tab.click("Pause")
+  wait(100ms)
+  tab.click("Play one beat")
+  wait(2s)
+  expect pitches_heard() == c_d_e_f and walked_beats(tab) == "4"
 }
