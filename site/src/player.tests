@@ -1,3 +1,4 @@
+import random
 import test_tabs { BrowserTab, open_tab, wait }
 import ./page_helpers { visitors_at }
 import ./score_helpers { open_score, walked_beats }
@@ -88,4 +89,47 @@ test "one beat that's played just after Pause comes after the note that was due"
   tab.click("Play one beat")
   wait(2s)
   expect pitches_heard() == c_d_e_f and walked_beats(tab) == "4"
+}
+
+fn scale_of(beats: Int) -> Text {
+  pitches = ["262", "294", "330", "349", "392", "440", "494", "523"]
+  List.filled_by(beats, beat => pitches[beat % 8]).join(" ")
+}
+
+// A session takes seconds, which is too long for generated seeds.
+test "however the music is played, paused, stepped or hurried, each chime rings once and in order"
+    with Ear = Listener {}, Speaker = TimedSilence {} {
+  set_time_limit(120s)
+  var rng = random.new(u32(each(0..8)))
+  tab = tab_with_scale()
+  tab.set_frame_rate(4)
+  for _ in 0..30 {
+    match rng.below(3) {
+      0 => tab.press("p")
+      1 => tab.press("b")
+      else => tab.type("Tempo", ["60", "200", "400"][rng.below(3)])
+    }
+
+    wait([0ms, 20ms, 110ms, 510ms][rng.below(4)])
+  }
+
+  tab.press("b")
+  beats = Ear.hear.calls.size
+  expect pitches_heard() == scale_of(beats) and walked_beats(tab) == "{(beats - 1) % 8 + 1}"
+}
+
+test "holding B down keeps the notes in order, and they fall no further behind"
+    with Ear = Listener {}, Speaker = TimedSilence {} {
+  tab = tab_with_scale()
+  tab.type("Tempo", "60")
+  tab.click("Play")
+  wait(510ms)
+  tab.key_down("b")
+  for _ in 0..30 {
+    wait(30ms)
+    tab.key_repeat("b")
+  }
+
+  expect pitches_heard() == scale_of(32)
+  expect Speaker.play.calls.all(call => call.args.delay <= 600ms)
 }
