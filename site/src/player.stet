@@ -14,6 +14,16 @@ pub var progress = 0.0
 var ring_time = Clock.monotonic()
 var beat_length = 1s
 
+// When the last beat that was sent to the speaker rings. Even in a pause, that may be still to
+// come.
+var last_ring = Clock.monotonic()
+
+// A beat rings at least this long after the one before it, so that the ear can tell their order.
+const beat_gap = 100ms
+
+// When a beat was last played by hand.
+var last_press = Clock.monotonic()
+
 // The ring that spreads from a chime when it's struck.
 pub data Ripple { beat: Int, side: Side, delay: Duration }
 
@@ -33,7 +43,12 @@ pub fn play_or_pause() {
 pub fn play_one_beat() {
   if @is_playing { play_or_pause() }
   Speaker.switch_on()
-  begin_beat(0s)
+
+  // Presses that come faster than the gap keep their own pace, or a held key would pile up notes.
+  now = Clock.monotonic()
+  gap = min(max(now - @last_press, 10ms), beat_gap)
+  @last_press = now
+  begin_beat(max(now, @last_ring + gap))
 }
 
 // Rings a chime by hand.
@@ -42,7 +57,9 @@ pub fn try_out(chime: Chime) {
   Speaker.play(note_of(chime, 0.0), 0s)
 }
 
-fn begin_beat(delay: Duration) {
+fn begin_beat(ring: MonotonicTime) {
+  @last_ring = ring
+  delay = max(ring - Clock.monotonic(), 0s)
   studio.step()
   beat = studio.beat
   @ripples.retain(ripple => ripple.beat > beat - ripple_beats)
@@ -70,10 +87,10 @@ task keep_time {
     await sleep(max(beat_start - Clock.monotonic(), 0s))
 
     // After a stall the music carries on from where it was, and doesn't rush to catch up.
-    now = Clock.monotonic()
+    earliest = max(Clock.monotonic(), @last_ring + beat_gap)
     @beat_length = 1m / studio.song.tempo
-    @ring_time = max(beat_start + @beat_length / 2, now)
-    begin_beat(@ring_time - now)
+    @ring_time = max(beat_start + @beat_length / 2, earliest)
+    begin_beat(@ring_time)
   }
 }
 

@@ -27,6 +27,10 @@ var output: Output? = none
 // The moment, by the page's clock, when the audio's clock was at zero.
 var audio_origin = Clock.monotonic()
 
+// When the note that comes last is due by the page's clock, and when it starts by the audio's.
+var last_due = Clock.monotonic()
+var last_start = 0.0
+
 // A note that's still sounding. `end` is by the audio's clock, as are all the F64 times here.
 data Ringing { waves: List<OscillatorNode>, damper: GainNode, end: F64 }
 
@@ -88,8 +92,17 @@ fn audio_time(context: AudioContext, delay: Duration) -> F64 {
   now = Clock.monotonic()
   origin = now - Duration.from_ms((context.current_time * 1000.0).to_int() else panic("no time"))
   if (origin - @audio_origin).ms().abs() > 30 { @audio_origin = origin }
-  max(F64((now + delay - @audio_origin).ms()) / 1000.0, context.current_time + 0.01)
+  due = now + delay
+  start = max(seconds(due - @audio_origin), context.current_time + 0.01)
+  if due < @last_due { return start }
+
+  // Lining the clocks up mustn't put a note ahead of one that was due before it.
+  @last_start = max(start, @last_start + seconds(min(due - @last_due, 100ms)))
+  @last_due = due
+  @last_start
 }
+
+fn seconds(time: Duration) -> F64 { F64(time.ms()) / 1000.0 }
 
 action wake(context: AudioContext) {
   overlap if running
