@@ -23,7 +23,7 @@ Press **Play**. Everything else works while the music goes on.
 
 The proofs cover the rules' own code, for every maze. These gaps apply to all of them:
 
-- That the page turns your clicks and keys into the right edits, and draws and sounds the results, is only tested. REVIEWS.md lists the bugs that are known.
+- That the page turns your clicks and keys into the right edits, and draws and sounds the results, is only tested.
 - A "change of walls" here means building, removing or dragging them. Undo and Redo have their own rule, and can move a visitor, take one away or silence a tune.
 - Reading order, from the top left, is only tested. It settles a tie between walls, and which panel is a tune's beat 1.
 
@@ -39,6 +39,7 @@ The proofs cover the rules' own code, for every maze. These gaps apply to all of
 - Proved: the tunes that are worked out for an edit's preview are exactly those that the edit ends and begins (`forecast.stet`, `piece.stet`).
 - Proved: pressing the mouse button where you're already pointing doesn't change the previewed edit, even if you're carrying a wall or a chime (`hand.stet`).
 - Only tested: which edit a gesture means, that it's still the same one when you let go, and the preview's words, its drawing and its label's place. `preview.tests` compares the drawing with the result for splits, joins, removals, dragged walls and runs, and for random edits to twelve mazes.
+- Only tested: that a click or a tap does what its preview showed, however the page has scrolled or shifted, and that the minotaur's words never move the maze (`shifting.tests`). Zooming the page was only tried by hand.
 
 **A visitor whose wall is removed moves to the nearest remaining one.**
 
@@ -62,6 +63,7 @@ The proofs cover the rules' own code, for every maze. These gaps apply to all of
 
 - Proved: the chimes struck on a beat are exactly those on the visitors' panels, once each (`piece.stet`).
 - Only tested: the pitch and timing of the notes that go to the speaker (`speaker.tests`), and the sound itself. `test/sound.mjs` records the built page in Chromium. It checks that each material is heard at its pitch and dies away, and that a tune's notes come from their side, within a quarter of a beat. `test/busy_sound.mjs` checks that the busiest mazes ring every chime with at most 250 sine waves at once, and that no notes pile up while the browser has stopped the sound. No test judges whether the chimes sound good.
+- Only tested: that chimes are heard once each, in the order that their visitor passes them. `player.tests` mixes Play, Pause, Play one beat and changes of tempo, and `test/order.mjs` checks the order after the browser has stopped the sound.
 
 **The score is what's heard.**
 
@@ -88,10 +90,22 @@ The proofs cover the rules' own code, for every maze. These gaps apply to all of
 **A maze that you made isn't lost when another replaces it.**
 
 - Proved: a maze that's set aside goes first among your earlier ones. The 29 newest of the others stay, apart from any copy of it (`shelf.stet`).
-- Only tested: that a maze is set aside whenever it should be, and the saving itself. `saving.tests` mixes edits, presets, links, Undo and reloads in two tabs, but misses a case in REVIEWS.md that loses a maze.
-- Only tested: which mazes count as copies. Two that differ only in where their visitors stand count as one, even if that changes which tunes play.
+- Only tested: that a maze is set aside whenever it should be, and the saving itself. `saving.tests` mixes edits, presets, earlier mazes, links, Back, Undo, Redo and reloads in two tabs.
+- Only tested: which mazes count as copies.
 
 The keys, and what stays in view on a small screen, are only tested too. Any index or sum in the code that isn't proved safe is checked as the page runs.
+
+## Limits
+
+- Mazes that differ only in where their visitors stand count as one, even if that changes which tunes play.
+- Opening one of thirty earlier mazes can push out the oldest.
+- A save that can't be read is dropped.
+- A long rest can stall the music in a hidden tab.
+- A pinch on the maze is a drag, and doesn't zoom.
+- A double click on a wall removes it and builds a bare one.
+- A run that's dragged from a post includes whichever gap was nearest.
+- A chime that's hung after a visitor has stepped onto its panel waits for the next pass.
+- Changes of tempo with no other change between them are one step of Undo.
 
 ## Where the brief was silent
 
@@ -101,10 +115,13 @@ The keys, and what stays in view on a small screen, are only tested too. Any ind
 - A preview's label goes as near to its gap as it can without covering a newcomer, or a tune of up to 24 beats that it announces. If there's no such place, it covers as few of their panels as it can.
 - Hue goes by length, and lengths take turns at four shades, so any two within six beats differ in shade. Long tunes that are eight beats apart, such as 56 and 64, still look alike.
 - A chime is spelled as in a score's line, with its flat. A low one is also dark.
+- When the maze moves under a mouse that's at rest, the preview follows to what's under it now, unless the arrow keys put it where it is. Either way, a click does what's previewed. A press becomes a drag only when the pointer itself moves.
+- The minotaur's words have a place of one height. Long ones are set smaller to fit it, and the very longest scroll.
 - A click on a visitor means whoever was there when the button went down.
+- A note that was due still rings after Pause. Play one beat waits for it, and rings a tenth of a second later.
 - At most 48 notes ring at once, and the oldest is faded out to make room. If the browser stops the sound, as for a call, the visitors walk on in silence until Pause or Play wakes it.
 - The page opens with the maze that was changed last, in any tab. A shared maze replaces it only once you change something, and Back shows yours again.
-- When a preset, a changed link or another tab replaces a maze of yours, it goes to **Your earlier mazes**, which has the last thirty. A save that can't be read isn't kept.
+- When a preset, a changed link or another tab replaces a maze of yours, it goes to **Your earlier mazes**, which has the last thirty. So it does when you undo or redo the opening of a maze. Changing your maze, even by way of a link to it, or undoing a change, sets nothing aside.
 
 When walls change, with Keep tunes playing on:
 
@@ -118,6 +135,7 @@ In a score:
 - Beat 1 is the tune's first panel in reading order. After each change of walls, the score goes with the panel that was beat 1 just before it. So if a join gives it a new beat 1, Undo leaves it with the tune that has that one.
 - It closes when that panel's wall is gone, even by Undo or Redo, and when Mazes, a link or Back opens another maze. Undoing or redoing such an opening counts as a change of walls.
 - The line is shown in groups of four beats. Spaces and bars mean nothing even inside a note, so `C '` is top C, and a line of nothing else is empty.
+- The line follows the tune unless you've changed its text since it was last written. Changing it back to the tune's own line, as by Backspace or Ctrl+Z, makes it follow again.
 - A line that's too long is refused even with Repeat to fill on. That setting stays as it is from one score to the next.
 - The cells and the six buttons act on the tune, and not on a line that's typed but not yet written. The button of the score that's already open keeps that line too.
 - A cell sounds its chime even while the music plays, but not when it takes one down.

@@ -1,5 +1,7 @@
 # Reviews
 
+The five bugs below have since been fixed. The owner has settled the questions too, and README.md gives the answers, mostly under Limits.
+
 ## 2027-01-08, at c70003c
 
 I drove the built page in Chromium by mouse, keys and emulated touch. Sound was checked only by its timing, and no real phone was used.

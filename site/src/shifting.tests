@@ -106,7 +106,7 @@ test "however the page shifts, the preview is what's under the mouse, and a clic
   var rng = random.new(u32(each(0..4)))
   tab = tab_with_score(12)
   for _ in 0..5 {
-    // It stays clear of the score, and of the host's place below the maze.
+    // Whatever the layout, this is over the maze or just outside it.
     place = Point { x: F64(150 + rng.below(300)), y: F64(100 + rng.below(230)) }
     point_in_window(tab, place)
     for _ in 0..2 {
