@@ -39,7 +39,7 @@ The proofs cover the rules' own code, for every maze. These gaps apply to all of
 - Proved: the tunes that are worked out for an edit's preview are exactly those that the edit ends and begins (`forecast.stet`, `piece.stet`).
 - Proved: pressing the mouse button where you're already pointing doesn't change the previewed edit, even if you're carrying a wall or a chime (`hand.stet`).
 - Only tested: which edit a gesture means, that it's still the same one when you let go, and the preview's words, its drawing and its label's place. `preview.tests` compares the drawing with the result for splits, joins, removals, dragged walls and runs, and for random edits to twelve mazes.
-- Only tested: that a click or a tap does what its preview showed, however the page has scrolled or shifted, and that the minotaur's words never move the maze (`shifting.tests`). Zooming the page was only tried by hand.
+- Only tested: that a click or a tap does what its preview showed, however the page has scrolled or shifted, and that the minotaur's words never move the maze (`shifting.tests`). No test zooms the page, or uses a pen.
 
 **A visitor whose wall is removed moves to the nearest remaining one.**
 

@@ -113,9 +113,10 @@ fn follow_pointer(box: Rect) {
   move_hand(point)
 }
 
-// A finger isn't anywhere until it's down.
+// A finger or a pen may enter just as it lands, and mustn't count as having rested there.
 pub fn pointer_enter(event: PointerEvent) {
-  if not event.touch and not is_second_finger(event) { @pointer_place = place_of(event) }
+  if event.touch or event.pen or is_second_finger(event) { return }
+  @pointer_place = place_of(event)
 }
 
 pub fn pointer_down(event: PointerEvent) {

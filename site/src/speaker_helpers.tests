@@ -15,7 +15,9 @@ pub fn heard(material: Material) -> List<Text> {
 }
 
 // A test reads this port's calls to learn when each note began.
-pub port Ear { hear(note: Note, start: MonotonicTime) }
+pub port Ear {
+  hear(note: Note, start: MonotonicTime)
+}
 
 pub data Listener {}
 
