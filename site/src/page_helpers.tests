@@ -21,6 +21,8 @@ pub const first_maze_walls = 65
 
 pub fn wall_count(tab: BrowserTab) -> Int { tab.count(css(".wall")) }
 
+pub fn chime_count(tab: BrowserTab) -> Int { tab.count(css(".chime")) }
+
 pub fn chime_at(tab: BrowserTab, x: Int, y: Int) -> Text? {
   tab.texts(css(".chime[transform='translate({x} {y})']")).first()
 }

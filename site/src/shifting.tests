@@ -1,15 +1,13 @@
 // A click or a tap does what its preview showed, however the maze has moved in the window.
 import random
 import test_tabs { BrowserTab, css, open_tab, wait }
-import ./page_helpers { has_wall, point, said, wall_count }
+import ./page_helpers { chime_count, has_wall, point, said, wall_count }
 import ./score_helpers { cell, open_score, tab_with_score, touch_tab_with_score }
 import ./shapes { Point, is_in_picture, margin, picture_width, side_near, wall_path }
 
 with test_tabs
 
 fn label(tab: BrowserTab) -> Text { tab.texts(css(".verdict")).join("") }
-
-fn chime_count(tab: BrowserTab) -> Int { tab.count(css(".chime")) }
 
 // This and `click_in_place` leave the mouse where it is.
 fn turn_wheel(tab: BrowserTab, pixels: Int) {
@@ -79,6 +77,36 @@ fn on_page(tab: BrowserTab, place: Point) -> Point {
 fn point_in_window(tab: BrowserTab, place: Point) {
   at = on_page(tab, place)
   tab.point_at(css("body"), at.x, at.y)
+}
+
+// The mouse is at `place`, and after each turn the preview has to be of what's under it.
+fn turn_wheel_to_end(tab: BrowserTab, pixels: Int, place: Point) {
+  loop {
+    was = on_page(tab, place)
+    turn_wheel(tab, pixels)
+    expect previewed_wall(tab) == wall_under(tab, place)
+    if on_page(tab, place) == was { return }
+  }
+}
+
+test "the preview follows the wheel to the bottom of the page, and back" {
+  set_time_limit(2m)
+  tab = open_tab("/")
+  tab.resize(1366, 650)
+  open_score(tab, 12)
+  turn_wheel(tab, -5000)
+  maze = tab.bounding_box(css("#maze"))
+  place = Point { x: maze.x, y: maze.y }
+    + Point { x: 350.0 + margin, y: 300.0 + margin } * (maze.width / picture_width)
+  point_in_window(tab, place)
+  expect label(tab) == "Split 48 → 44 + 6"
+
+  turn_wheel_to_end(tab, 50, place)
+  expect previewed_wall(tab) != "M300 300 L400 300"
+  turn_wheel_to_end(tab, -50, place)
+  expect label(tab) == "Split 48 → 44 + 6"
+  click_in_place(tab)
+  expect wall_count(tab) == 66 and has_wall(tab, "M300 300 L400 300")
 }
 
 type Shift = wheel | resize | score_by_keys
