@@ -1,7 +1,10 @@
 // With a score beside the maze, the maze is in view while it's written, and covers nothing.
+import random
 import test_tabs { BrowserTab, css, open_tab }
 import ./page_helpers { chime_count, first_maze_walls, wall_count }
+import ./presets { Preset }
 import ./score_helpers { cell, open_score }
+import ./song_code { encode }
 
 with test_tabs
 
@@ -22,13 +25,17 @@ fn tab_of_size(width: Int, height: Int) -> BrowserTab {
 fn scroll(tab: BrowserTab, pixels: F64) { tab.scroll_by(css("body"), 0.0, pixels) }
 
 // Calls `look` where the page is, and again after each step down to its bottom.
-fn scroll_through(tab: BrowserTab, step: F64, look: fn()) {
-  loop {
-    look()
-    top = tab.bounding_box(css("body")).y
+fn scroll_through(tab: BrowserTab, height: Int, step: F64, look: fn()) {
+  page = tab.bounding_box(css("body"))
+  var left = page.y + page.height - F64(height)
+  look()
+  while left > 0.0 {
     scroll(tab, step)
-    if tab.bounding_box(css("body")).y == top { return }
+    left -= step
+    look()
   }
+
+  expect tab.bounding_box(css("body")).y + page.height <= F64(height) + 1.0
 }
 
 fn is_in_window(tab: BrowserTab, height: Int, target: Str) -> Bool {
@@ -68,7 +75,7 @@ test "on a laptop, the maze and the minotaur never overlap the tools or the tune
   set_time_limit(2m)
   (width, height) = laptops[each(0..laptops.size)]
   tab = tab_of_size(width, height)
-  scroll_through(tab, 10.0, () => { expect not stage_covers(tab, css(".toolbox, .tunes")) })
+  scroll_through(tab, height, 10.0, () => { expect not stage_covers(tab, css(".toolbox, .tunes")) })
 }
 
 test "a tool takes its click, however far down the page is scrolled" {
@@ -104,6 +111,10 @@ fn press_until_focused(tab: BrowserTab, height: Int, key: Str, target: Str) {
   for _ in 0..40 {
     tab.press(key)
     expect is_in_window(tab, height, css(":focus")) and not stage_covers(tab, css(":focus"))
+
+    // This step fails if anything else is on top there.
+    box = tab.bounding_box(css(":focus"))
+    tab.point_at(css(":focus"), box.width / 2.0, box.height / 2.0)
     if tab.is_focused(target) { return }
   }
 
@@ -116,5 +127,45 @@ test "Tab goes from the score through the tools and back, and its control always
   tab = tab_of_size(width, height)
   tab.focus(cell(1, "high C"))
   press_until_focused(tab, height, "tab", css(".mode select"))
+  press_until_focused(tab, height, "shift+tab", cell(1, "high C"))
+}
+
+// These are all the kinds of window that have the score beside the maze.
+table WindowKind | widths: (Int, Int) | heights: (Int, Int) {
+  phone_on_side  | (560, 940)         | (320, 512)
+  small          | (700, 896)         | (513, 690)
+  laptop         | (897, 1600)        | (513, 890)
+  wide_and_short | (1600, 2200)       | (513, 660)
+  large          | (1600, 2200)       | (800, 1300)
+  upright_tablet | (897, 1000)        | (1000, 1400)
+}
+
+// Draws a window of this kind, and a score of one of the mazes. Also gives the window's height.
+fn drawn_tab(kind: WindowKind, round: Int) -> (BrowserTab, Int) {
+  var rng = random.new(u32(round * WindowKind.all.size + Int(kind)))
+  width = kind.widths.0 + rng.below(kind.widths.1 - kind.widths.0 + 1)
+  height = kind.heights.0 + rng.below(kind.heights.1 - kind.heights.0 + 1)
+  presets = Preset.all.filter(preset => not preset.song().piece.maze.walls.is_empty())
+  tab = open_tab("/#{encode(presets[rng.below(presets.size)].song())}")
+  tab.resize(width, height)
+  tab.click(css(".tune:nth-child({1 + rng.below(tab.count(css(".tune")))}) .opener"))
+  expect tab.bounding_box(css("#score")).x > tab.bounding_box(css("#maze")).x
+  (tab, height)
+}
+
+test "beside any score, in any window, the maze and the minotaur cover nothing and stay in view" {
+  set_time_limit(2m)
+  (tab, height) = drawn_tab(each(WindowKind.all), each(0..2))
+  scroll_through(tab, height, 90.0, () => {
+    expect not stage_covers(tab, css("h1, .controls button, main section"))
+    expect is_in_window(tab, height, css("#maze"))
+  })
+}
+
+test "beside any score, in any window, nothing lies over a control that Tab has reached" {
+  set_time_limit(2m)
+  (tab, height) = drawn_tab(each(WindowKind.all), 2)
+  tab.focus(cell(1, "high C"))
+  press_until_focused(tab, height, "tab", css(".tune:first-child .opener"))
   press_until_focused(tab, height, "shift+tab", cell(1, "high C"))
 }
