@@ -93,6 +93,10 @@ The proofs cover the rules' own code, for every maze. These gaps apply to all of
 - Only tested: that a maze is set aside whenever it should be, and the saving itself. `saving.tests` mixes edits, presets, earlier mazes, links, Back, Undo, Redo and reloads in two tabs.
 - Only tested: which mazes count as copies.
 
+**With a score beside the maze, neither the maze nor the minotaur covers a tool or a listed tune, and every row can be written on with the whole maze in view.**
+
+- Only tested: `layout.tests` scrolls to the bottom of the page in eight laptop windows, and in drawn sizes from a phone on its side to an upright tablet. It also clicks the tools, and tabs through them. No test zooms the page or enlarges its text.
+
 The keys, and what stays in view on a small screen, are only tested too. Any index or sum in the code that isn't proved safe is checked as the page runs.
 
 ## Limits
@@ -131,7 +135,10 @@ When walls change, with Keep tunes playing on:
 
 In a score:
 
-- The maze is beside it, or on a phone is pinned above it. On a phone or an upright tablet, Play and Undo are pinned too, in a bar at the top. If that's too narrow for them, the tempo, Mazes, Share and Help go in a row above it that scrolls away. On a phone that's on its side, the tools and the tunes scroll past the maze, below the score. In the grid, the arrows, Home, End, Page Up and Page Down move, and Enter or Space clicks.
+- The maze is pinned beside it, or on an upright phone or a narrow upright tablet, above it.
+- In a window that's wider than it's tall, as on a laptop or a phone that's on its side, the tools and then the tunes go below the score, and scroll past the maze. So the maze never scrolls away, and it's made smaller if it and the minotaur wouldn't fit the window.
+- On a phone or an upright tablet, Play and Undo are pinned too, in a bar at the top. If that's too narrow for them, the tempo, Mazes, Share and Help go in a row above it that scrolls away.
+- In the grid, the arrows, Home, End, Page Up and Page Down move, and Enter or Space clicks.
 - Beat 1 is the tune's first panel in reading order. After each change of walls, the score goes with the panel that was beat 1 just before it. So if a join gives it a new beat 1, Undo leaves it with the tune that has that one.
 - It closes when that panel's wall is gone, even by Undo or Redo, and when Mazes, a link or Back opens another maze. Undoing or redoing such an opening counts as a change of walls.
 - The line is shown in groups of four beats. Spaces and bars mean nothing even inside a note, so `C '` is top C, and a line of nothing else is empty.

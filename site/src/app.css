@@ -36,7 +36,7 @@ main :global(h2) { margin: 0 0 0 0.3rem; color: #f4d9b8; font-size: 1.2rem; font
   aside { flex: none; contain: none }
 }
 
-/* An open score goes beside the maze, and the tools and the tunes go below the two. */
+/* An open score goes beside the maze. In an upright window, the tools and the tunes fit below the two. */
 main.scoring { display: grid; grid-template-columns: minmax(0, 1fr) minmax(0, 1fr); gap: 0.75rem }
 .scoring .stage { position: sticky; top: var(--bar-height, 0); align-self: start; justify-self: end; width: 100% }
 .scoring aside { display: grid; grid-column: 1 / -1; grid-template-columns: subgrid; contain: none }
@@ -64,10 +64,16 @@ main.scoring { display: grid; grid-template-columns: minmax(0, 1fr) minmax(0, 1f
   .scoring .controls:global(:has(:focus-visible:not(.pinned))) { top: 0 }
 }
 
-/* On a phone that's on its side, the maze fits under the bar, and all else scrolls past it. */
+/* In a window that's wider than it's tall, the tools and the tunes would slide under the pinned maze,
+   so they go below the score. The maze and the minotaur fit the window, under the bar if there is one. */
+@media (orientation: landscape) {
+  .scoring .stage { grid-row: span 2; max-width: calc((100svh - var(--bar-height, 0px) - 5.5rem) * 1010 / 710) }
+  .scoring aside { grid-column: 2; grid-auto-rows: 1fr }
+}
+
+/* On a phone that's on its side, the list of tunes scrolls with the page. */
 @media (max-height: 32rem) and (orientation: landscape) {
-  .scoring .stage { grid-row: span 2; max-width: calc((100svh - var(--bar-height) - 5.5rem) * 1010 / 710) }
-  .scoring aside { display: flex; grid-column: 2 }
+  .scoring aside { display: flex }
   .scoring aside :global(.tunes) { contain: none }
 }
 
