@@ -1,15 +1,15 @@
 import test_tabs { css, open_tab }
-import ./page_helpers { chime_at, click_at }
+import ./page_helpers { chime_at, click_at, wall_count }
 import ./score_helpers { open_score }
 
 with test_tabs
 
 test "the first maze is drawn with its walls, its chimes and a thread for each circuit" {
   tab = open_tab("/")
-  expect tab.count(css(".wall")) == (48 + 24 + 20 + 14 + 12 + 6 + 6) / 2
+  expect wall_count(tab) == (48 + 24 + 20 + 14 + 12 + 6 + 6) / 2
   expect tab.count(css(".thread")) == 7
   expect tab.count(css(".thread.silent")) == 2
-  expect tab.texts(css(`.chime[transform="translate(450 75)"]`)) == ["E♭"]
+  expect chime_at(tab, 450, 75) == "E♭"
 }
 
 test "circuits have the same color just when they have the same length" {

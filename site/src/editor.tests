@@ -1,6 +1,7 @@
 import test_tabs { css, open_tab, wait }
 import ./page_helpers {
-  chime_at, click_at, first_maze_walls, has_wall, point, press_at, said, visitors_at, wall_count,
+  chime_at, click_at, first_maze_walls, has_wall, label, point, press_at, said, visitor_count,
+  visitors_at, wall_count,
 }
 
 with test_tabs
@@ -9,7 +10,7 @@ test "the split that's previewed is the one that a click makes" {
   tab = open_tab("/")
   point(tab, 350, 300)
   expect said(tab) == "A wall here splits a tune of 48 beats into 44 and 6. 1 new visitor comes."
-  expect tab.texts(css(".verdict")) == ["Split 48 → 44 + 6"]
+  expect label(tab) == "Split 48 → 44 + 6"
   expect tab.count(css(".thread.going")) == 1 and tab.count(css(".coming-thread")) == 2
   promised = [275, 79].map(
     hue => (hue, tab.attribute(css(".coming-thread[style*=' {hue};'] .line"), "d") else "")
@@ -41,7 +42,7 @@ test "a visitor whose wall is removed steps to the nearest one" {
   click_at(tab, 700, 350)
   expect said(tab)
     == "Done. Removing that wall joined tunes of 6 and 6 beats into 10. 1 visitor moved to the nearest wall."
-  expect visitors_at(tab, 750, 325) == 1 and tab.count(css(".visitor")) == 6
+  expect visitors_at(tab, 750, 325) == 1 and visitor_count(tab) == 6
 }
 
 test "a wall is dragged with its chimes, and the music doesn't miss a beat" {

@@ -1,7 +1,5 @@
-import ./helpers { level, room, upright }
+import ./helpers { bell, level, room, upright }
 import ./shapes { side_point }
-
-const bell = Chime { material: :bronze, pitch: 0 }
 
 // What it would do to press at the first point, drag through the rest and let go. There are walls
 // from 100,100 to 300,100, with a bell and a visitor above the first.

@@ -1,7 +1,11 @@
-// Short ways for tests to write gaps and mazes.
+// Short ways for tests to write chimes, gaps and mazes.
 import random
+import ./chime { Chime }
 import ./grid { Column, Gap, Row }
 import ./maze { Maze, Wall }
+
+pub const bell = Chime { material: :bronze, pitch: 0 }
+pub const drum = Chime { material: :drum, pitch: 4 }
 
 pub fn level(x: Column, y: Row) -> Gap { Gap { x, y, is_upright: false } }
 pub fn upright(x: Column, y: Row) -> Gap { Gap { x, y, is_upright: true } }

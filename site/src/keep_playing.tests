@@ -1,8 +1,8 @@
 // Keep tunes playing, as it's seen and heard on the page.
 import test_tabs { BrowserTab, css, open_tab }
 import ./page_helpers {
-  click_at, drag, first_maze_lengths, lengths, point, press_at, said, visitor_count, visitors_at,
-  walkers,
+  click_at, drag, first_maze_lengths, lengths, link_from, point, press_at, said, visitor_count,
+  visitors_at, walkers,
 }
 import ./score_helpers { chimes_in_score, open_score, reads, walked_beats, write }
 import ./speaker { Speaker }
@@ -61,8 +61,7 @@ test "a wall and its newcomer are one step of Undo, and are saved and shared" {
   tab.reload()
   expect lengths(tab) == split_lengths and visitor_count(tab) == 7
 
-  tab.click("Share")
-  friend = open_tab("/#{tab.value("Link").cut('#').1 else ""}", browser: "friend")
+  friend = open_tab(link_from(tab), browser: "friend")
   expect lengths(friend) == split_lengths and visitor_count(friend) == 7
 }
 

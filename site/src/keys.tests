@@ -1,30 +1,26 @@
-import test_tabs { BrowserTab, css, open_tab }
+import test_tabs { css, open_tab }
 import ./page_helpers {
-  chime_at, click_at, first_maze_lengths, has_wall, lengths, point, press_at, said,
+  chime_at, click_at, first_maze_lengths, has_wall, lengths, point, press_at, press_keys_in_maze,
+  said,
 }
 
 with test_tabs
 
-// The first arrow brings the hand to the wall from 400,300 to 500,300.
-fn press_keys(tab: BrowserTab, keys: Str) {
-  for key in keys.split(' ') { tab.press_in(css("#maze"), key) }
-}
-
 test "a wall can be previewed, built and undone by keys alone" {
   tab = open_tab("/")
-  press_keys(tab, "left left left")
+  press_keys_in_maze(tab, "left left left")
   expect said(tab) == "A wall here splits a tune of 48 beats into 26 and 24."
-  press_keys(tab, "enter")
+  press_keys_in_maze(tab, "enter")
   expect lengths(tab) == "26 24 24 20 14 12 6 6"
-  press_keys(tab, "ctrl+z")
+  press_keys_in_maze(tab, "ctrl+z")
   expect lengths(tab) == first_maze_lengths
 }
 
 test "a wall can be carried by keys, and the hand stops at the edge of the floor" {
   tab = open_tab("/")
-  press_keys(tab, "up m up")
+  press_keys_in_maze(tab, "up m up")
   expect said(tab) == "Letting go here changes nothing."
-  press_keys(tab, "up up up up enter")
+  press_keys_in_maze(tab, "up up up up enter")
   expect has_wall(tab, "M400 0 L500 0") and not has_wall(tab, "M400 300 L500 300")
 }
 
@@ -42,7 +38,7 @@ test "a wall that was picked up by a key is put down by a click, as its preview 
 
 test "a chime can be chosen and hung by keys" {
   tab = open_tab("/")
-  press_keys(tab, "c . up left t f enter")
+  press_keys_in_maze(tab, "c . up left t f enter")
   expect chime_at(tab, 275, 350) == "D"
 }
 

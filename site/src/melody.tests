@@ -1,8 +1,5 @@
-import ./helpers { level, maze_of, room, upright }
+import ./helpers { bell, drum, level, maze_of, room, upright }
 import ./piece { Piece }
-
-const bell = Chime { material: :bronze, pitch: 0 }
-const drum = Chime { material: :drum, pitch: 4 }
 
 test "a melody is written in the order that it's walked, and not on the walls' other sides" {
   (inside, outside) = (level(1, 1).back(), level(1, 1).front())

@@ -1,9 +1,6 @@
 import random
-import ./chime { Chime }
-import ./helpers { level, scattered_maze, upright }
+import ./helpers { bell, level, scattered_maze, upright }
 import ./presets { Preset }
-
-const bell = Chime { material: :bronze, pitch: 0 }
 
 fn first_piece() -> Piece { Preset.thread.song().piece }
 

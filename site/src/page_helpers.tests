@@ -15,6 +15,9 @@ pub fn click_at(tab: BrowserTab, x: Int, y: Int) {
 
 pub fn said(tab: BrowserTab) -> Text { tab.texts(css(".speech"))[0] }
 
+// The preview's label, or "" if there's none.
+pub fn label(tab: BrowserTab) -> Text { tab.texts(css(".verdict")).join("\n") }
+
 pub fn has_wall(tab: BrowserTab, path: Str) -> Bool { tab.count(css(".wall[d='{path}']")) == 1 }
 
 pub const first_maze_walls = 65
@@ -24,7 +27,9 @@ pub fn wall_count(tab: BrowserTab) -> Int { tab.count(css(".wall")) }
 pub fn chime_count(tab: BrowserTab) -> Int { tab.count(css(".chime")) }
 
 pub fn chime_at(tab: BrowserTab, x: Int, y: Int) -> Text? {
-  tab.texts(css(".chime[transform='translate({x} {y})']")).first()
+  letters = tab.texts(css(".chime[transform='translate({x} {y})']"))
+  expect letters.size <= 1
+  letters.first()
 }
 
 pub fn visitors_at(tab: BrowserTab, x: Int, y: Int) -> Int {
@@ -50,4 +55,23 @@ pub const first_maze_lengths = "48 24 20 14 12 6 6"
 pub fn open_maze(tab: BrowserTab, title: Str) {
   tab.click("Mazes")
   tab.click(title)
+}
+
+// The address that Share gives for the maze as it is now.
+pub fn link_from(tab: BrowserTab) -> Text {
+  tab.click("Share")
+  link = "/#{tab.value("Link").cut('#').1 else ""}"
+  tab.click("Close")
+  link
+}
+
+// Presses each key wherever the focus is. They're written with spaces between, as in "up m enter".
+pub fn press_keys(tab: BrowserTab, keys: Str) {
+  for key in keys.split(' ') { tab.press(key) }
+}
+
+// The first arrow brings the hand to the wall from 400,300 to 500,300.
+pub fn press_keys_in_maze(tab: BrowserTab, keys: Str) {
+  tab.focus(css("#maze"))
+  press_keys(tab, keys)
 }

@@ -1,7 +1,4 @@
-import ./helpers { level, room, scattered_maze, upright }
-
-const bell = Chime { material: :bronze, pitch: 0 }
-const drum = Chime { material: :drum, pitch: 4 }
+import ./helpers { bell, drum, level, room, scattered_maze, upright }
 
 fn after(edits: [Edit]) -> Piece {
   var piece = Piece()

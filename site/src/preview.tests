@@ -1,7 +1,9 @@
 import random
 import test_tabs { BrowserTab, css, open_tab }
 import ./helpers { scattered_maze }
-import ./page_helpers { chime_at, has_wall, lengths, point, press_at, said, visitor_count }
+import ./page_helpers {
+  chime_at, has_wall, label, lengths, point, press_at, said, visitor_count, wall_count,
+}
 import ./song { Song }
 import ./song_code { encode }
 
@@ -38,7 +40,7 @@ fn expect_preview_to_come_true(tab: BrowserTab, make_edit: fn()) {
 
   make_edit()
   expect threads(tab, ".thread").sorted() == (staying + coming).sorted()
-  expect tab.count(css(".wall")) == staying_walls + coming_walls.size
+  expect wall_count(tab) == staying_walls + coming_walls.size
   expect visitor_count(tab) == visitors
   expect coming_walls.all(wall => has_wall(tab, wall))
   expect not going_walls.any(wall => has_wall(tab, wall))
@@ -50,7 +52,7 @@ fn try_gesture(path: [(Int, Int)], verdict: Str, lengths_after: Str) {
   tab = open_tab("/")
   press_at(tab, path[0].0, path[0].1)
   for (x, y) in path[1..] { point(tab, x, y) }
-  expect tab.texts(css(".verdict")) == [verdict]
+  expect label(tab) == verdict
   expect_preview_to_come_true(tab, () => tab.pointer_up())
   expect lengths(tab) == lengths_after
 }
@@ -63,7 +65,7 @@ test "the label leaves the small tune in the middle of the spiral in view" {
   tab = open_tab("/")
   point(tab, 350, 300)
   small_tune = tab.bounding_box(css(".coming-thread[style*=' 79;']"))
-  expect tab.texts(css(".verdict")) == ["Split 48 → 44 + 6"]
+  expect label(tab) == "Split 48 → 44 + 6"
   expect not tab.bounding_box(css(".verdict")).overlaps(small_tune)
 }
 

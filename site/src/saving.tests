@@ -1,7 +1,8 @@
 import random
 import test_tabs { BrowserTab, css, open_blank_tab, open_tab }
 import ./page_helpers {
-  click_at, first_maze_lengths, first_maze_walls, lengths, open_maze, wall_count,
+  click_at, first_maze_lengths, first_maze_walls, lengths, link_from, open_maze, press_keys_in_maze,
+  wall_count,
 }
 import ./presets { Preset }
 
@@ -28,7 +29,7 @@ test "of two open tabs, the one that changed last is kept, and neither disturbs 
 
 test "a maze that you made can be had back after a preset, a link or an older tab replaces it" {
   (older, tab) = (open_tab("/"), open_tab("/"))
-  for key in ["left", "left", "left", "enter"] { tab.press_in(css("#maze"), key) }
+  press_keys_in_maze(tab, "left left left enter")
   match each(0..3) {
     0 => open_maze(tab, "The bull dance")
     1 => open_tab("/#{encode(Preset.bull.song())}").type("Tempo", "90")
@@ -40,13 +41,6 @@ test "a maze that you made can be had back after a preset, a link or an older ta
   open_maze(tab, "Your earlier mazes")
   tab.click("66 walls and 44 chimes, at 200")
   expect lengths(tab) == "26 24 24 20 14 12 6 6"
-}
-
-fn link_from(tab: BrowserTab) -> Text {
-  tab.click("Share")
-  link = "/#{tab.value("Link").cut('#').1 else ""}"
-  tab.click("Close")
-  link
 }
 
 test "Undo from a link to the maze that another tab saved doesn't erase it" {

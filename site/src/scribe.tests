@@ -1,7 +1,7 @@
 import random
 import test_tabs { BrowserTab, becomes_true, css, open_tab, wait }
 import ./grid
-import ./page_helpers { chime_at, click_at, lengths }
+import ./page_helpers { chime_at, chime_count, click_at, lengths, link_from, press_keys }
 import ./presets { Preset }
 import ./score_helpers {
   cell, chimes_in_score, grid_reads, open_score, reads, refusal, score_beats, tab_with_score,
@@ -154,7 +154,7 @@ test "the line goes on following the tune after a Ctrl+Z in it that changes noth
   tab.click(cell(2, "low C"))
   expect tab.value("Line") == "CcG. G.C. G..G"
   tab.click("Write")
-  expect reads(tab) == "CcG.G.C.G..G" and tab.count(css(".chime")) == 45
+  expect reads(tab) == "CcG.G.C.G..G" and chime_count(tab) == 45
 }
 
 test "what's typed after that Ctrl+Z still stays" {
@@ -181,9 +181,7 @@ test "whatever keys were pressed in it, a line that reads as its tune follows it
   strokes = ["d", "d backspace", "d ctrl+z", "ctrl+a e enter", "ctrl+z", "ctrl+shift+z", "escape"]
   for _ in 0..6 {
     tab.press_in("Line", "end")
-    for _ in 0..2 {
-      for key in strokes[rng.below(strokes.size)].split(' ') { tab.press(key) }
-    }
+    for _ in 0..2 { press_keys(tab, strokes[rng.below(strokes.size)]) }
 
     shown = tab.value("Line")
     is_changed = shown != tunes_line(tab)
@@ -236,8 +234,7 @@ test "a line is typed while the music plays, and is then heard, saved and shared
     expect lap == ["466", "262", "", "523"] + List<Text>.filled(10, "")
   }
 
-  tab.click("Share")
-  friend = open_tab("/#{tab.value("Link").cut('#').1 else ""}", browser: "friend")
+  friend = open_tab(link_from(tab), browser: "friend")
   tab.reload()
   for other in [tab, friend] {
     open_score(other, 14)
@@ -264,17 +261,17 @@ test "the longest tune can be filled, and its last chime reached on a phone" {
   open_score(tab, 138)
   tab.click("Repeat to fill")
   write(tab, "cdefgab")
-  expect tab.count(css(".chime")) == 138 and chime_at(tab, -25, 50) == "g"
+  expect chime_count(tab) == 138 and chime_at(tab, -25, 50) == "g"
 
   tab.scroll_by(css("#staff"), 4000.0, 0.0)
   last = tab.bounding_box(cell(138, "low G"))
   expect last.x > 0.0 and last.x + last.width <= 390.0 and min(last.width, last.height) >= 24.0
   expect not tab.overflows_horizontally(css("html"))
   tab.tap(cell(138, "low G"))
-  expect tab.count(css(".chime")) == 137 and chime_at(tab, -25, 50) is none
+  expect chime_count(tab) == 137 and chime_at(tab, -25, 50) is none
 
   tab.click("Undo")
-  expect tab.count(css(".chime")) == 138
+  expect chime_count(tab) == 138
   tab.click("Undo")
-  expect tab.count(css(".chime")) == 0 and lengths(tab) == "138"
+  expect chime_count(tab) == 0 and lengths(tab) == "138"
 }

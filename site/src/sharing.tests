@@ -1,6 +1,6 @@
 import random
 import test_tabs { open_tab }
-import ./page_helpers { first_maze_lengths, lengths, open_maze, visitors_at }
+import ./page_helpers { first_maze_lengths, lengths, link_from, open_maze, visitors_at }
 import ./presets { Preset }
 
 with test_tabs
@@ -11,7 +11,8 @@ fn link_to_seikilos() -> Text {
   tab.click("Share")
   tab.click("Copy the link")
   expect tab.is_visible("Copied.") and tab.copied() == tab.value("Link")
-  "/#{tab.value("Link").cut('#').1 else ""}"
+  tab.click("Close")
+  link_from(tab)
 }
 
 test "a friend can listen to a shared maze without losing their own" {
@@ -88,8 +89,7 @@ test "a link has the visitors where they had walked to" {
   set_time_limit(120s)
   sender = open_tab("/", browser: "sender")
   for _ in 0..2 { sender.click("Play one beat") }
-  sender.click("Share")
-  tab = open_tab("/#{sender.value("Link").cut('#').1 else ""}")
+  tab = open_tab(link_from(sender))
   expect visitors_at(tab, 150, -25) == 1 and visitors_at(tab, 850, 275) == 1
 }
 

@@ -1,13 +1,11 @@
 // A click or a tap does what its preview showed, however the maze has moved in the window.
 import random
 import test_tabs { BrowserTab, css, open_tab, wait }
-import ./page_helpers { chime_count, has_wall, point, said, wall_count }
+import ./page_helpers { chime_count, has_wall, label, point, press_keys_in_maze, said, wall_count }
 import ./score_helpers { cell, open_score, tab_with_score, touch_tab_with_score }
 import ./shapes { Point, is_in_picture, margin, picture_width, side_near, wall_path }
 
 with test_tabs
-
-fn label(tab: BrowserTab) -> Text { tab.texts(css(".verdict")).join("") }
 
 // This and `click_in_place` leave the mouse where it is.
 fn turn_wheel(tab: BrowserTab, pixels: Int) {
@@ -209,7 +207,7 @@ test "in any window, the minotaur's words fit their place, and never move the ma
     if not has_score { tab.click("Close the score") }
 
     // These keys bring the hand to the wall from (2, 1) to (2, 2), of which he has much to say.
-    for key in ["left", "left", "left", "up", "up", "t"] { tab.press_in(css("#maze"), key) }
+    press_keys_in_maze(tab, "left left left up up t")
     tab.scroll_by(css("body"), 0.0, 5000.0)
     (maze, host) = (tab.bounding_box(css("#maze")), tab.bounding_box(css(".host")))
     for key in ["v", "c", "w"] {

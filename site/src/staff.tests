@@ -1,5 +1,5 @@
 import test_tabs { BrowserTab, css, open_tab }
-import ./page_helpers { chime_at, click_at }
+import ./page_helpers { chime_at, click_at, press_keys }
 import ./score_helpers { cell, chimes_in_score, grid_reads, open_score, tab_with_score }
 import ./speaker { Speaker }
 import ./speaker_helpers { Silence, heard }
@@ -56,10 +56,6 @@ test "a finger lights a column's panel, by its number or by a cell" {
   expect is_lit(tab, 50, 475) and chime_at(tab, 50, 475) == "D"
   tab.tap(css("#staff .count", text: "2"))
   expect is_lit(tab, 50, 525)
-}
-
-fn press_keys(tab: BrowserTab, keys: Str) {
-  for key in keys.split(' ') { tab.press(key) }
 }
 
 test "a score can be opened and written by keys alone, and Tab stops in its grid just once" {

@@ -1,6 +1,6 @@
-import test_tabs { css, open_tab }
+import test_tabs { open_tab }
 import ./page_helpers {
-  chime_at, click_at, first_maze_lengths, lengths, open_maze, said, visitors_at,
+  chime_at, click_at, first_maze_lengths, lengths, open_maze, said, visitor_count, visitors_at,
 }
 
 with test_tabs
@@ -36,7 +36,7 @@ test "Undo and Redo count only the beats since their step, even past a whole lap
   tab.click("Undo")
   for _ in 0..4 { tab.click("Play one beat") }
   tab.click("Redo")
-  expect visitors_at(tab, 675, 350) == 1 and tab.count(css(".visitor")) == 5
+  expect visitors_at(tab, 675, 350) == 1 and visitor_count(tab) == 5
 }
 
 test "another maze brings its own tempo and tuning, and opening it can be undone" {
@@ -57,7 +57,7 @@ test "another maze brings its own tempo and tuning, and opening it can be undone
 test "a visitor outlasts the last wall, and goes to the next one that's built" {
   tab = open_tab("/")
   open_maze(tab, "A bare floor")
-  expect tab.is_visible("0 tunes") and tab.count(css(".visitor")) == 0
+  expect tab.is_visible("0 tunes") and visitor_count(tab) == 0
   click_at(tab, 150, 300)
   tab.click("Invite a visitor to the tune of 2 beats")
   click_at(tab, 150, 300)

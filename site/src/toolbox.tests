@@ -1,6 +1,6 @@
 import test_tabs { css, open_tab, wait }
 import ./page_helpers {
-  chime_at, click_at, first_maze_lengths, lengths, point, press_at, said, visitors_at,
+  chime_at, click_at, first_maze_lengths, lengths, point, press_at, said, visitors_at, walkers,
 }
 
 with test_tabs
@@ -52,5 +52,5 @@ test "a click sends a visitor home, even if they walk on before the button is up
   wait(100ms)
   expect tab.count(css("[transform^='translate(150 -25)'] > .target")) == 1
   tab.pointer_up()
-  expect tab.texts(css(".walkers")).join(" ") == "2 0 1 0 1 1 0"
+  expect walkers(tab) == "2 0 1 0 1 1 0"
 }

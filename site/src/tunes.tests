@@ -1,12 +1,12 @@
 import test_tabs { css, open_tab, wait }
-import ./page_helpers { click_at, first_maze_lengths, lengths, point }
+import ./page_helpers { click_at, first_maze_lengths, lengths, point, visitor_count, walkers }
 
 with test_tabs
 
 test "the list has each tune's length and visitors, and follows a split" {
   tab = open_tab("/")
   expect tab.is_visible("7 tunes") and lengths(tab) == first_maze_lengths
-  expect tab.texts(css(".walkers")).join(" ") == "2 1 1 0 1 1 0"
+  expect walkers(tab) == "2 1 1 0 1 1 0"
 
   // The tune of 14 has no visitor, so it doesn't count.
   expect tab.is_visible("The walk repeats every 240 beats")
@@ -36,12 +36,12 @@ test "a tune's score shows its notes in order, and where its visitor is" {
 test "visitors can be invited until the maze is full, and sent home until a tune is silent" {
   tab = open_tab("/")
   for _ in 0..6 { tab.click("Invite a visitor to the tune of 14 beats") }
-  expect tab.count(css(".visitor")) == 12
+  expect visitor_count(tab) == 12
   expect tab.is_disabled("Invite a visitor to the tune of 48 beats")
 
   tab.click("Send a visitor home from the tune of 20 beats")
   expect tab.is_disabled("Send a visitor home from the tune of 20 beats")
-  expect tab.texts(css(".walkers")).join(" ") == "2 1 0 6 1 1 0"
+  expect walkers(tab) == "2 1 0 6 1 1 0"
   expect tab.is_visible("The walk repeats every 336 beats")
 }
 

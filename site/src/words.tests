@@ -1,4 +1,4 @@
-import ./helpers { level, upright }
+import ./helpers { bell, level, upright }
 import ./presets { Preset }
 
 // What the minotaur says of an edit to the first maze, before it and after.
@@ -6,8 +6,6 @@ fn both(change: Edit) -> (Text, Text) {
   piece = Preset.thread.song().piece
   (describe(change, piece, :aeolian, :coming), describe(change, piece, :aeolian, :done))
 }
-
-const bell = Chime { material: :bronze, pitch: 0 }
 
 test "a change of walls is foretold in the present tense, and reported in the past" {
   expect both(:remove(upright(7, 3)))
