@@ -1,5 +1,6 @@
 import test_tabs { css, open_tab }
 import ./page_helpers { click_at, lengths }
+import ./window_helpers { tab_of_size }
 
 with test_tabs
 
@@ -7,8 +8,7 @@ with test_tabs
 const fingertip = 44.0
 
 test "the page fits a phone and a tablet, and a click still lands on its gap" {
-  tab = open_tab("/")
-  tab.resize(each(340, 920), 800)
+  tab = tab_of_size(each(340, 920), 800)
   expect not tab.overflows_horizontally(css("html"))
   click_at(tab, 250, 300)
   expect lengths(tab) == "26 24 24 20 14 12 6 6"

@@ -1,6 +1,7 @@
 import test_tabs { css, open_tab }
 import ./page_helpers { chime_at, click_at, wall_count }
 import ./score_helpers { open_score }
+import ./window_helpers { tab_of_size }
 
 with test_tabs
 
@@ -36,8 +37,7 @@ test "a chime shows its octave" {
 
 // A line of text that's 12 pixels high has letters of about 11.
 test "a chime's letter can be read on a phone, with or without a score open" {
-  tab = open_tab("/")
-  tab.resize(390, 800)
+  tab = tab_of_size(390, 800)
   if each(false, true) { open_score(tab, 12) }
   expect tab.bounding_boxes(css(".chime .letter")).all(letter => letter.height.round() >= 12.0)
 }

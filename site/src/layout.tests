@@ -1,10 +1,12 @@
 // With a score beside the maze, the maze is in view while it's written, and covers nothing.
 import random
-import test_tabs { BrowserTab, css, open_tab }
+import test_tabs { BrowserTab, css }
 import ./page_helpers { chime_count, first_maze_walls, wall_count }
 import ./presets { Preset }
-import ./score_helpers { cell, open_score }
+import ./score_helpers { cell, scored_tab_of_size }
+import ./shapes { Point }
 import ./song_code { encode }
+import ./window_helpers { click_in_place, point_in_window, scroll, tab_of_size }
 
 with test_tabs
 
@@ -12,17 +14,6 @@ const laptops: List<(Int, Int)> = [
   (1280, 720), (1366, 650), (1440, 800), (1536, 730), (1280, 600), (1920, 950), (1024, 640),
   (900, 540),
 ]
-
-// The score of the tune of 12 is open, and the page is at its top.
-fn tab_of_size(width: Int, height: Int) -> BrowserTab {
-  tab = open_tab("/")
-  tab.resize(width, height)
-  open_score(tab, 12)
-  scroll(tab, -5000.0)
-  tab
-}
-
-fn scroll(tab: BrowserTab, pixels: F64) { tab.scroll_by(css("body"), 0.0, pixels) }
 
 // Calls `look` where the page is, and again after each step down to its bottom.
 fn scroll_through(tab: BrowserTab, height: Int, step: F64, look: fn()) {
@@ -43,12 +34,10 @@ fn is_in_window(tab: BrowserTab, height: Int, target: Str) -> Bool {
   box.y >= -0.5 and box.y + box.height <= F64(height) + 0.5
 }
 
-// Unlike `tab.click`, this lands on whatever is on top.
 fn click_middle(tab: BrowserTab, target: Str) {
-  (box, page) = (tab.bounding_box(target), tab.bounding_box(css("body")))
-  tab.point_at(css("body"), box.x + box.width / 2.0 - page.x, box.y + box.height / 2.0 - page.y)
-  tab.pointer_down()
-  tab.pointer_up()
+  box = tab.bounding_box(target)
+  point_in_window(tab, Point { x: box.x + box.width / 2.0, y: box.y + box.height / 2.0 })
+  click_in_place(tab)
 }
 
 // Scrolls as far down as leaves the target wholly in the window, and clicks it there.
@@ -74,13 +63,13 @@ fn stage_covers(tab: BrowserTab, target: Str) -> Bool {
 test "on a laptop, the maze and the minotaur never overlap the tools or the tunes" {
   set_time_limit(2m)
   (width, height) = laptops[each(0..laptops.size)]
-  tab = tab_of_size(width, height)
+  tab = scored_tab_of_size(width, height)
   scroll_through(tab, height, 10.0, () => { expect not stage_covers(tab, css(".toolbox, .tunes")) })
 }
 
 test "a tool takes its click, however far down the page is scrolled" {
   (width, height) = each((1280, 720), (1366, 650))
-  tab = tab_of_size(width, height)
+  tab = scored_tab_of_size(width, height)
   click_at_highest(tab, height, "Chimes")
   expect wall_count(tab) == first_maze_walls and tab.is_disabled("Undo")
   expect tab.attribute("Chimes", "aria-pressed") == "true"
@@ -88,7 +77,7 @@ test "a tool takes its click, however far down the page is scrolled" {
 
 test "a material that's chosen below the score is written on its lowest row" {
   (width, height) = each((1366, 650), (1280, 600))
-  tab = tab_of_size(width, height)
+  tab = scored_tab_of_size(width, height)
   click_at_highest(tab, height, "Gong")
   bring_into_view(tab, height, cell(2, "low C"))
   expect is_in_window(tab, height, css("#maze"))
@@ -100,7 +89,7 @@ test "a material that's chosen below the score is written on its lowest row" {
 test "on a laptop, each row of the score can be in view with the whole maze" {
   set_time_limit(2m)
   (width, height) = laptops[each(0..laptops.size)]
-  tab = tab_of_size(width, height)
+  tab = scored_tab_of_size(width, height)
   for row in 1..=15 {
     bring_into_view(tab, height, css("#staff tbody tr:nth-child({row})"))
     expect is_in_window(tab, height, css("#maze"))
@@ -124,7 +113,7 @@ fn press_until_focused(tab: BrowserTab, height: Int, key: Str, target: Str) {
 test "Tab goes from the score through the tools and back, and its control always shows" {
   set_time_limit(2m)
   (width, height) = each((1366, 650), (1280, 600))
-  tab = tab_of_size(width, height)
+  tab = scored_tab_of_size(width, height)
   tab.focus(cell(1, "high C"))
   press_until_focused(tab, height, "tab", css(".mode select"))
   press_until_focused(tab, height, "shift+tab", cell(1, "high C"))
@@ -146,8 +135,8 @@ fn drawn_tab(kind: WindowKind, round: Int) -> (BrowserTab, Int) {
   width = kind.widths.0 + rng.below(kind.widths.1 - kind.widths.0 + 1)
   height = kind.heights.0 + rng.below(kind.heights.1 - kind.heights.0 + 1)
   presets = Preset.all.filter(preset => not preset.song().piece.maze.walls.is_empty())
-  tab = open_tab("/#{encode(presets[rng.below(presets.size)].song())}")
-  tab.resize(width, height)
+  song = presets[rng.below(presets.size)].song()
+  tab = tab_of_size(width, height, address: "/#{encode(song)}")
   tab.click(css(".tune:nth-child({1 + rng.below(tab.count(css(".tune")))}) .opener"))
   expect tab.bounding_box(css("#score")).x > tab.bounding_box(css("#maze")).x
   (tab, height)

@@ -6,6 +6,7 @@ import ./score_helpers {
   walked_beats,
 }
 import ./song_code { encode }
+import ./window_helpers { tab_of_size }
 
 with test_tabs
 
@@ -102,8 +103,7 @@ fn expect_maze_in_view(tab: BrowserTab, height: Int) {
 test "the maze stays in view and usable beside a score, in any window" {
   set_time_limit(120s)
   (width, height) = each((340, 640), (390, 800), (844, 390), (820, 1180), (1280, 720))
-  tab = open_tab("/")
-  tab.resize(width, height)
+  tab = tab_of_size(width, height)
   open_score(tab, 48)
   expect_maze_in_view(tab, height)
   top = tab.bounding_box(css("#score-top"))

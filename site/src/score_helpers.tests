@@ -1,5 +1,6 @@
 // Steps and questions that the score's tests share. Beats are counted from 1, as on the page.
 import test_tabs { BrowserTab, css, open_blank_tab, open_tab }
+import ./window_helpers { scroll, tab_of_size }
 
 pub fn open_score(tab: BrowserTab, beats: Int) {
   tab.click("Open the score of the tune of {beats} beats")
@@ -9,6 +10,14 @@ pub fn open_score(tab: BrowserTab, beats: Int) {
 pub fn tab_with_score(beats: Int) -> BrowserTab {
   tab = open_tab("/")
   open_score(tab, beats)
+  tab
+}
+
+// The score of the tune of 12 is open, and the page is at its top.
+pub fn scored_tab_of_size(width: Int, height: Int) -> BrowserTab {
+  tab = tab_of_size(width, height)
+  open_score(tab, 12)
+  scroll(tab, -5000.0)
   tab
 }
 

@@ -11,6 +11,7 @@ import ./song { Song }
 import ./song_code { encode }
 import ./speaker { Speaker }
 import ./speaker_helpers { Silence, heard }
+import ./window_helpers { tab_of_size }
 
 with test_tabs
 
@@ -256,8 +257,7 @@ test "the longest tune can be filled, and its last chime reached on a phone" {
   set_time_limit(120s)
   var song = Song {}
   song.piece.apply(:build(grid.all_gaps.filter(gap => gap.is_upright or gap.y == 0)))
-  tab = open_tab("/#{encode(song)}")
-  tab.resize(390, 800)
+  tab = tab_of_size(390, 800, address: "/#{encode(song)}")
   open_score(tab, 138)
   tab.click("Repeat to fill")
   write(tab, "cdefgab")

@@ -2,26 +2,23 @@
 import random
 import test_tabs { BrowserTab, css, open_tab, wait }
 import ./page_helpers { chime_count, has_wall, label, point, press_keys_in_maze, said, wall_count }
-import ./score_helpers { cell, open_score, tab_with_score, touch_tab_with_score }
+import ./score_helpers {
+  cell, open_score, scored_tab_of_size, tab_with_score, touch_tab_with_score,
+}
 import ./shapes { Point, is_in_picture, margin, picture_width, side_near, wall_path }
+import ./window_helpers { click_in_place, on_page, point_in_window, scroll, tab_of_size }
 
 with test_tabs
 
-// This and `click_in_place` leave the mouse where it is.
+// Gives the preview time to follow.
 fn turn_wheel(tab: BrowserTab, pixels: Int) {
-  tab.scroll_by(css("#maze"), 0.0, F64(pixels))
+  scroll(tab, F64(pixels))
   wait(50ms)
-}
-
-fn click_in_place(tab: BrowserTab) {
-  tab.pointer_down()
-  tab.pointer_up()
 }
 
 // The mouse points at the gap from (3, 3) to (4, 3), and then the page is scrolled under it.
 fn scrolled_tab(width: Int, height: Int, has_score: Bool) -> BrowserTab {
-  tab = open_tab("/")
-  tab.resize(width, height)
+  tab = tab_of_size(width, height)
   if has_score { open_score(tab, 12) }
   point(tab, 350, 300)
   expect label(tab) == "Split 48 → 44 + 6"
@@ -67,16 +64,6 @@ fn wall_under(tab: BrowserTab, place: Point) -> Text? {
   if is_in_picture(at) { wall_path(side_near(at).gap) } else { none }
 }
 
-fn on_page(tab: BrowserTab, place: Point) -> Point {
-  page = tab.bounding_box(css("body"))
-  place - Point { x: page.x, y: page.y }
-}
-
-fn point_in_window(tab: BrowserTab, place: Point) {
-  at = on_page(tab, place)
-  tab.point_at(css("body"), at.x, at.y)
-}
-
 // The mouse is at `place`, and after each turn the preview has to be of what's under it.
 fn turn_wheel_to_end(tab: BrowserTab, pixels: Int, place: Point) {
   loop {
@@ -89,10 +76,7 @@ fn turn_wheel_to_end(tab: BrowserTab, pixels: Int, place: Point) {
 
 test "the preview follows the wheel to the bottom of the page, and back" {
   set_time_limit(2m)
-  tab = open_tab("/")
-  tab.resize(1366, 650)
-  open_score(tab, 12)
-  turn_wheel(tab, -5000)
+  tab = scored_tab_of_size(1366, 650)
   maze = tab.bounding_box(css("#maze"))
   place = Point { x: maze.x, y: maze.y }
     + Point { x: 350.0 + margin, y: 300.0 + margin } * (maze.width / picture_width)
@@ -111,7 +95,7 @@ type Shift = wheel | resize | score_by_keys
 
 fn shift_page(tab: BrowserTab, edit rng: random.Rng) {
   match Shift.all[rng.below(Shift.all.size)] {
-    :wheel => tab.scroll_by(css("body"), 0.0, F64(rng.below(300) - 150))
+    :wheel => scroll(tab, F64(rng.below(300) - 150))
     :resize => tab.resize(1000 + rng.below(500), 600 + rng.below(200))
     :score_by_keys => tab.press_in(
       if tab.is_visible("Close the score") {
@@ -150,8 +134,7 @@ test "a maze that's scrolled in under the mouse shows its preview" {
   place = Point { x: 300.0, y: tab.bounding_box(css("#maze")).y - 5.0 }
   point_in_window(tab, place)
   expect previewed_wall(tab) is none
-  tab.scroll_by(css("body"), 0.0, 60.0)
-  wait(50ms)
+  turn_wheel(tab, 60)
   expect previewed_wall(tab) is not none and previewed_wall(tab) == wall_under(tab, place)
 }
 
@@ -208,7 +191,7 @@ test "in any window, the minotaur's words fit their place, and never move the ma
 
     // These keys bring the hand to the wall from (2, 1) to (2, 2), of which he has much to say.
     press_keys_in_maze(tab, "left left left up up t")
-    tab.scroll_by(css("body"), 0.0, 5000.0)
+    scroll(tab, 5000.0)
     (maze, host) = (tab.bounding_box(css("#maze")), tab.bounding_box(css(".host")))
     for key in ["v", "c", "w"] {
       tab.press(key)
@@ -239,7 +222,7 @@ test "a press that barely slips is still a click, however the page shifts while 
     wall = previewed_wall(tab)
     expect wall == wall_under(tab, place)
     if by_wheel {
-      tab.scroll_by(css("body"), 0.0, if round % 2 == 0 { 70.0 } else { -70.0 })
+      scroll(tab, if round % 2 == 0 { 70.0 } else { -70.0 })
     } else {
       tab.resize(if round % 2 == 0 { 1500 } else { 1280 }, 800)
     }

@@ -3,6 +3,7 @@ import ./page_helpers { chime_at, click_at, press_keys }
 import ./score_helpers { cell, chimes_in_score, grid_reads, open_score, tab_with_score }
 import ./speaker { Speaker }
 import ./speaker_helpers { Silence, heard }
+import ./window_helpers { tab_of_size }
 
 with test_tabs
 
@@ -47,8 +48,7 @@ test "pointing at a column lights its panel, until the pointer leaves" {
 }
 
 test "a finger lights a column's panel, by its number or by a cell" {
-  tab = open_tab("/")
-  tab.resize(390, 800)
+  tab = tab_of_size(390, 800)
   open_score(tab, 12)
   tab.tap(css("#staff .count", text: "2"))
   expect is_lit(tab, 50, 525) and tab.is_disabled("Undo")
