@@ -2,7 +2,7 @@ import random
 import test_tabs { BrowserTab, open_tab, wait }
 import ./page_helpers { visitors_at }
 import ./score_helpers { open_score, walked_beats }
-import ./speaker_helpers { Ear, Listener, TimedSilence }
+import ./speaker_helpers { Ear, Silence }
 
 with test_tabs
 
@@ -68,7 +68,7 @@ const c_d_e_f = "262 294 330 349"
 
 // The visitor steps onto beat 3 after 750 ms, and its e rings after 900.
 test "one beat that's played during the music comes after the note that was due"
-    with Ear = Listener {}, Speaker = TimedSilence {} {
+    with Speaker = Silence {} {
   tab = tab_with_scale()
   tab.click("Play")
   wait(each(760ms, 890ms))
@@ -79,7 +79,7 @@ test "one beat that's played during the music comes after the note that was due"
 }
 
 test "one beat that's played just after Pause comes after the note that was due"
-    with Ear = Listener {}, Speaker = TimedSilence {} {
+    with Speaker = Silence {} {
   tab = tab_with_scale()
   tab.type("Tempo", "60")
   tab.click("Play")
@@ -98,7 +98,7 @@ fn scale_of(beats: Int) -> Text {
 
 // A session takes seconds, which is too long for generated seeds.
 test "however the music is played, paused, stepped or hurried, each chime rings once and in order"
-    with Ear = Listener {}, Speaker = TimedSilence {} {
+    with Speaker = Silence {} {
   set_time_limit(120s)
   var rng = random.new(u32(each(0..8)))
   tab = tab_with_scale()
@@ -119,7 +119,7 @@ test "however the music is played, paused, stepped or hurried, each chime rings 
 }
 
 test "holding B down keeps the notes in order, and they fall no further behind"
-    with Ear = Listener {}, Speaker = TimedSilence {} {
+    with Speaker = Silence {} {
   tab = tab_with_scale()
   tab.type("Tempo", "60")
   tab.click("Play")
