@@ -1,7 +1,7 @@
 import test_tabs { css, open_tab, wait }
 import ./page_helpers {
-  chime_at, click_at, first_maze_walls, has_wall, label, point, press_at, said, visitor_count,
-  visitors_at, wall_count,
+  chime_at, chime_count, click_at, drag, first_maze_walls, has_wall, label, lengths, open_maze,
+  point, press_at, said, visitor_count, visitors_at, wall_count,
 }
 
 with test_tabs
@@ -97,4 +97,40 @@ test "a finger previews while it's down, and neither a second finger nor an inte
   tab.finger_down(css("#maze"), 350.0, 300.0)
   tab.finger_up()
   expect has_wall(tab, "M300 300 L400 300") and said(tab).starts_with("Done.")
+}
+
+test "a double click on a wall removes it and builds a bare one, which is two steps of Undo" {
+  tab = open_tab("/")
+  point(tab, 450, 100)
+  tab.double_click(css("#maze"))
+  expect said(tab) == "Done. The new wall joined tunes of 26 and 20 beats into 48."
+  expect (wall_count(tab), chime_count(tab)) == (65, 42)
+  for counts in [(64, 42), (65, 44)] {
+    tab.click("Undo")
+    expect (wall_count(tab), chime_count(tab)) == counts
+  }
+}
+
+test "a run from near a post includes whichever gap was nearest" {
+  tab = open_tab("/")
+  open_maze(tab, "A bare floor")
+  run = ["M200 200 L300 200", "M300 200 L400 200", "M400 200 L500 200"]
+  drag(tab, (200, 185), (500, 200))
+  expect run.all(wall => has_wall(tab, wall)) and has_wall(tab, "M200 100 L200 200")
+  expect wall_count(tab) == 4 and lengths(tab) == "8"
+
+  tab.click("Undo")
+  drag(tab, (250, 200), (500, 200))
+  expect run.all(wall => has_wall(tab, wall)) and wall_count(tab) == 3 and lengths(tab) == "6"
+}
+
+test "neither the right button nor a click with Ctrl builds" {
+  tab = open_tab("/")
+  point(tab, 350, 300)
+  tab.right_click(css("#maze"))
+  expect wall_count(tab) == first_maze_walls and tab.is_disabled("Undo")
+  tab.key_down("ctrl")
+  click_at(tab, 350, 300)
+  tab.key_up("ctrl")
+  expect wall_count(tab) == first_maze_walls and tab.is_disabled("Undo")
 }

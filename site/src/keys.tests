@@ -1,7 +1,7 @@
 import test_tabs { css, open_tab }
 import ./page_helpers {
-  chime_at, click_at, first_maze_lengths, has_wall, lengths, point, press_at, press_keys_in_maze,
-  said,
+  chime_at, click_at, first_maze_lengths, first_maze_walls, has_wall, label, lengths, point,
+  press_at, press_keys_in_maze, said, wall_count,
 }
 
 with test_tabs
@@ -40,6 +40,38 @@ test "a chime can be chosen and hung by keys" {
   tab = open_tab("/")
   press_keys_in_maze(tab, "c . up left t f enter")
   expect chime_at(tab, 275, 350) == "D"
+}
+
+test "the hand stays after Escape, leaves with the focus, and comes back to the middle" {
+  tab = open_tab("/")
+  press_keys_in_maze(tab, "left left left")
+  expect label(tab) == "Split 48 → 26 + 24"
+  tab.press("escape")
+  expect label(tab) == "Split 48 → 26 + 24"
+  for key in ["tab", "shift+tab"] {
+    tab.press(key)
+    expect label(tab) == "" and tab.count(css(".going, .coming-wall, .target")) == 0
+  }
+
+  tab.press("left")
+  expect label(tab) == "48 → 46" and tab.attribute(css(".wall.going"), "d") == "M400 300 L500 300"
+  for button in ["Pause", "Play"] {
+    tab.press("space")
+    expect tab.is_visible(button)
+  }
+
+  expect wall_count(tab) == first_maze_walls and tab.is_disabled("Undo")
+}
+
+test "the keys for notes stop at the ends of the rack" {
+  tab = open_tab("/")
+  for _ in 0..10 { tab.press(".") }
+  for chosen in ["Chimes", "Bronze", "top C"] {
+    expect tab.attribute(chosen, "aria-pressed") == "true"
+  }
+
+  for _ in 0..20 { tab.press(",") }
+  expect tab.attribute("low C", "aria-pressed") == "true" and tab.is_disabled("Undo")
 }
 
 test "an Undo or a change of tool in the middle of a drag drops the wall where it was" {

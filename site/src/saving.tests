@@ -72,6 +72,14 @@ test "neither editing your maze nor looking through the presets adds to the earl
   expect tempos_kept(tab) == [90, 200] and tab.is_visible("Your earlier maze is kept under Mazes.")
 }
 
+test "a shared maze becomes your own if you open another from Mazes, and undo that" {
+  tab = open_tab("/#{encode(Song { ..Preset.bull.song(), tempo: 90 })}")
+  open_maze(tab, "A bare floor")
+  expect tempos_kept(tab) == [200]
+  tab.click("Undo")
+  expect tempos_kept(tab) == [90]
+}
+
 test "a maze that can't be set aside isn't written over" {
   tab = open_tab("/")
   tab.type("Tempo", "90")

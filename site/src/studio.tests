@@ -1,7 +1,9 @@
 import test_tabs { open_tab }
 import ./page_helpers {
-  chime_at, click_at, first_maze_lengths, lengths, open_maze, said, visitor_count, visitors_at,
+  chime_at, click_at, first_maze_lengths, lengths, open_maze, point, said, visitor_count,
+  visitors_at, wall_count,
 }
+import ./window_helpers { click_in_place }
 
 with test_tabs
 
@@ -52,6 +54,35 @@ test "another maze brings its own tempo and tuning, and opening it can be undone
   expect tab.value("Tempo") == "110" and tab.value("Tuning") == "aeolian"
   tab.click("Undo")
   expect tab.value("Tempo") == "200" and tab.is_disabled("Undo")
+}
+
+test "changes of tempo are one step of Undo across a beat, but not across an edit" {
+  tab = open_tab("/")
+  tab.type("Tempo", "210")
+  tab.click("Play one beat")
+  tab.type("Tempo", "220")
+  click_at(tab, 350, 300)
+  tab.type("Tempo", "230")
+  for (tempo, walls) in [("220", 66), ("220", 65), ("200", 65)] {
+    tab.click("Undo")
+    expect tab.value("Tempo") == tempo and wall_count(tab) == walls
+  }
+
+  expect tab.is_disabled("Undo")
+}
+
+test "Undo goes back 200 steps, and no further" {
+  set_time_limit(5m)
+  tab = open_tab("/")
+  point(tab, 350, 300)
+  for _ in 0..201 { click_in_place(tab) }
+  expect wall_count(tab) == 66
+  for _ in 0..200 {
+    expect tab.is_enabled("Undo")
+    tab.press("ctrl+z")
+  }
+
+  expect tab.is_disabled("Undo") and wall_count(tab) == 66
 }
 
 test "a visitor outlasts the last wall, and goes to the next one that's built" {
