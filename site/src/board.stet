@@ -6,6 +6,7 @@ import ./figures { ChimeFigure }
 import ./grid { Post }
 import ./keys
 import ./maze { Maze }
+import ./pointer
 import ./preview
 import ./scribe
 import ./shapes {
@@ -23,13 +24,13 @@ pub view Board() {
     aria-label="The maze"
     class.ready={editor.intent is not none}
     on.keydown={keys.press_on_maze(event)}
-    on.blur={editor.withdraw()}
-    on.pointerenter={editor.pointer_enter(event)}
-    on.pointerdown={editor.pointer_down(event)}
-    on.pointermove={editor.pointer_move(event)}
-    on.pointerup={editor.pointer_up(event)}
-    on.pointerleave={editor.pointer_gone(event)}
-    on.pointercancel={editor.pointer_gone(event)}
+    on.blur={editor.cancel_and_leave()}
+    on.pointerenter={pointer.enter(event)}
+    on.pointerdown={pointer.down(event)}
+    on.pointermove={pointer.move(event)}
+    on.pointerup={pointer.up(event)}
+    on.pointerleave={pointer.leave(event)}
+    on.pointercancel={pointer.leave(event)}
   >
     <Floor/>
     for circuit in studio.circuits key circuit.panels[0].number() {

@@ -3,29 +3,35 @@
 import ./chime { Chime }
 import ./grid { Gap, Heading, Post, Side }
 import ./piece { Edit, Piece }
-import ./shapes { Point, is_in_picture, post_near, side_near }
+import ./shapes { Frame, Point, is_in_picture, post_near, side_near }
 
 pub type Tool = walls | chimes | visitors
 
+// A press that's still a click. It's on the point `at` of the picture, and the pointer went down at
+// `place` on the screen. `visitor` is the index in the piece's list of whoever was there, since
+// they may walk on.
+data Press { at: Point, place: Point, visitor: Int? }
+
 type Grip =
   | open
-  // `visitor` is the place in the piece's list of whoever was there, since they may walk on.
-  | pressing(at: Point, visitor: Int?)
+  | pressing(Press)
   // `tip` is the post that the run of new walls has reached.
   | laying(gaps: List<Gap>, tip: Post)
   | carrying(from: Side)
 
-pub type Hand { pub readonly tool: Tool, pub readonly over: Side? = none, grip: Grip = :open }
+pub type Hand {
+  pub readonly tool: Tool,
+  pub readonly over: Side? = none,
+  // The id of the pointer that's down, through a click or a drag.
+  pub readonly held_by: Int? = none,
+  grip: Grip = :open,
+}
 
 pub fn Hand.new(tool: Tool, over: Side? = none) -> Hand { Hand { tool, over } }
 
-pub fn Hand.is_pressing(self) -> Bool { @grip is :pressing(_, _) }
 pub fn Hand.is_dragging(self) -> Bool { @grip is :laying(_, _) | :carrying(_) }
 
-// A press that strays less than this is still a click.
-pub const drag_threshold = 20.0
-
-pub fn Hand.press(edit self, at: Point, piece: Piece) {
+pub fn Hand.press(edit self, pointer: Int, place: Point, at: Point, piece: Piece) {
   claim @over == side_near(at)
 
   // Whatever the hand holds, a click where it's pointing means the edit that was being previewed.
@@ -35,17 +41,34 @@ pub fn Hand.press(edit self, at: Point, piece: Piece) {
 
   side = side_near(at)
   @over = side
-  if @grip is :open { @grip = :pressing(at, piece.visitors.find(side)) }
+  @held_by = pointer
+  match @grip {
+    :open => @grip = :pressing(Press { at, place, visitor: piece.visitors.find(side) })
+    // The browser never reported the end of that press, so it carries on from here.
+    :pressing(earlier) => @grip = :pressing(Press { ..earlier, place })
+    :laying(_, _) | :carrying(_) => {}
+  }
 }
 
-pub fn Hand.move_to(edit self, point: Point, piece: Piece) {
-  if @grip is :pressing(start, _) {
-    if point.distance_to(start) < drag_threshold { return }
-    @grip = @drag_from(start, piece)
+// In the picture's units.
+const drag_threshold = 20.0
+
+// Follows the pointer, and alone decides that a press has become a drag. For that, the pointer has
+// to be `drag_threshold` both from where it went down and from the point that it pressed on. Those
+// differ if the maze has shifted since, or if the keys had put the hand somewhere else.
+//
+// Returns false if the pointer has only slipped from where it went down, which is no move at all.
+pub fn Hand.move_to(edit self, place: Point, frame: Frame, piece: Piece) -> ignorable Bool {
+  point = frame.point_under(place)
+  if @grip is :pressing(press) {
+    has_traveled = point.distance_to(frame.point_under(press.place)) >= drag_threshold
+    if not has_traveled or point.distance_to(press.at) < drag_threshold { return has_traveled }
+    @grip = @drag_from(press.at, piece)
   }
 
   @over = if is_in_picture(point) { side_near(point) } else { none }
   if @grip is :laying(gaps, tip) { @grip = lay(gaps, tip, post_near(point)) }
+  true
 }
 
 fn Hand.drag_from(self, start: Point, piece: Piece) -> Grip {
@@ -133,12 +156,12 @@ fn Hand.wall_intent(self, gap: Gap, has_wall: Bool) -> Edit? {
   match @grip {
     :laying(gaps, _) => :build(gaps)
     :carrying(from) => if has_wall { none } else { :move_wall(from.gap, gap) }
-    :open | :pressing(_, _) => if has_wall { :remove(gap) } else { :build([gap]) }
+    :open | :pressing(_) => if has_wall { :remove(gap) } else { :build([gap]) }
   }
 }
 
 fn Hand.visitor_intent(self, side: Side, piece: Piece) -> Edit? {
-  visitor = if @grip is :pressing(_, pressed) { pressed } else { piece.visitors.find(side) }
+  visitor = if @grip is :pressing(press) { press.visitor } else { piece.visitors.find(side) }
   if visitor is some(at) { return :dismiss(try piece.visitors.get(at)) }
   if piece.is_full() { none } else { :invite(side) }
 }

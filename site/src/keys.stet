@@ -22,7 +22,7 @@ pub live commands: List<Command<Shortcut>> = [
 var listener = Listener()
 
 pub fn press_on_page(event: KeyEvent) {
-  if event.key == "Escape" { editor.let_go() }
+  if event.key == "Escape" { editor.cancel_and_stay() }
   shortcut = @listener.press(event, @commands) else return
   match shortcut {
     :play => if not event.repeat { player.play_or_pause() }

@@ -45,6 +45,16 @@ pub fn is_in_picture(point: Point) -> Bool {
   0.0 <= point.x + margin <= picture_width and 0.0 <= point.y + margin <= picture_height
 }
 
+// Where the picture is drawn in the window. `corner` and `width` are in the page's pixels, each of
+// which is `pixel_ratio` of the screen's.
+pub data Frame { corner: Point, width: F64, pixel_ratio: F64 }
+
+// A place is in the screen's own pixels, which stay put when the page is scrolled or zoomed.
+pub fn Frame.point_under(self, place: Point) -> Point {
+  offset = place / @pixel_ratio - @corner
+  offset * (picture_width / @width) - Point { x: margin, y: margin }
+}
+
 pub fn post_near(point: Point) -> Post {
   Post {
     x: (point.x / panel_length).round().to_int_clamped(0, grid.columns),

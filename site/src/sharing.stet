@@ -12,14 +12,14 @@ task open_link {
 
   code = router.fragment()
   if decode(code) is some(song) {
-    editor.let_go()
+    editor.cancel_and_stay()
     studio.borrow_song(song)
     toasts.show("This is a shared maze. It replaces your own only if you change it.")
     return
   }
 
   if studio.is_borrowed {
-    editor.let_go()
+    editor.cancel_and_stay()
     studio.give_back_song()
   }
 
