@@ -9,6 +9,7 @@ import ./keys
 import ./score { Score }
 import ./scribe
 import ./speaker { Speaker, WebAudio }
+import ./speech
 import ./studio
 import ./toolbox { Toolbox }
 import ./tunes { Tunes }
@@ -31,10 +32,10 @@ view Page() {
           <Minotaur/>
           <p
             class="speech"
-            style.--letters={editor.speech.size}
+            style.--letters={speech.text.size}
             aria-live={if editor.is_steering { "polite" } else { "off" }}
           >
-            {editor.speech}
+            {speech.text}
           </p>
         </div>
       </div>

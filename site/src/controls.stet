@@ -1,7 +1,7 @@
 // The controls that go along the top of the page.
 import icons { Icon }
 import widgets/menus
-import ./editor
+import ./commands
 import ./help { HelpDialog }
 import ./player
 import ./presets { Preset }
@@ -46,14 +46,14 @@ pub view SongControls() {
     <menus.Menu>
       view label() { "Mazes"<Icon name={icons.chevron_down}/> }
       for preset in Preset.all {
-        <menus.MenuItem on.click={editor.open(preset.song())}>{preset.title}</menus.MenuItem>
+        <menus.MenuItem on.click={commands.open(preset.song())}>{preset.title}</menus.MenuItem>
       }
       if not saving.earlier_songs.is_empty() { <EarlierMazes/> }
     </menus.Menu>
-    <IconButton class="pinned" label="Undo" disabled={not studio.can_undo} on.click={editor.undo()}>
+    <IconButton class="pinned" label="Undo" disabled={not studio.can_undo} on.click={commands.undo()}>
       <Icon name={icons.undo_2}/>
     </IconButton>
-    <IconButton class="pinned" label="Redo" disabled={not studio.can_redo} on.click={editor.redo()}>
+    <IconButton class="pinned" label="Redo" disabled={not studio.can_redo} on.click={commands.redo()}>
       <Icon name={icons.redo_2}/>
     </IconButton>
     <IconButton label="Share" on.click={@is_sharing = true}>
@@ -71,7 +71,7 @@ view EarlierMazes() {
   <menus.Submenu>
     view label() { "Your earlier mazes" }
     for i, song in saving.earlier_songs key i {
-      <menus.MenuItem on.click={editor.open(song)}>{summary(song)}</menus.MenuItem>
+      <menus.MenuItem on.click={commands.open(song)}>{summary(song)}</menus.MenuItem>
     }
   </menus.Submenu>
 }

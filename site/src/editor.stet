@@ -1,14 +1,12 @@
-// Holds the minotaur's hand, which the pointer and the keys move, and makes the edits that it
-// means.
+// Holds the minotaur's hand, which the pointer and the keys move, and makes the edits it means.
 import ./chime { Chime }
-import ./forecast { Tense }
 import ./hand { Hand, Steer, Tool }
+import ./newcomers { Outcome }
 import ./piece { Edit }
 import ./player
 import ./shapes { Frame, Point }
 import ./song { Song }
 import ./studio
-import ./words { advice, describe, newcomer_news }
 
 pub var hand = Hand(:walls)
 pub var chosen_chime = Chime { material: :bronze, pitch: 7 }
@@ -16,26 +14,17 @@ pub var chosen_chime = Chime { material: :bronze, pitch: 7 }
 // Whether the keyboard moved the hand last.
 pub var is_steering = false
 
-// What the last edit did. It shows until the hand moves on, since a preview there would only offer
-// to undo the edit, and would hide its result.
-pub var report: Text? = none
+// What an edit did, and to which song.
+pub data Report { change: Edit, before: Song, outcome: Outcome }
+
+// The last edit's report stays until the hand moves on, since a preview there would only offer to
+// undo the edit, and would hide its result.
+pub var report: Report? = none
 
 pub live intent = if @report is none {
   @hand.intent(studio.song.piece, @chosen_chime)
 } else {
   none
-}
-
-pub live speech = match (@report, @intent) {
-  (some(report), _) => "Done. {report}"
-  (none, some(change)) => news_of(change, :coming)
-  (none, none) if @hand.is_dragging() => "Letting go here changes nothing."
-  (none, none) => advice(@hand.tool, not studio.maze.walls.is_empty(), studio.song.piece.is_full())
-}
-
-fn news_of(change: Edit, tense: Tense) -> Text {
-  describe(change, studio.song.piece, studio.mode, tense)
-    + newcomer_news(studio.outcome(change), tense)
 }
 
 pub fn choose_tool(tool: Tool) {
@@ -47,22 +36,6 @@ pub fn choose_chime(chime: Chime) {
   choose_tool(:chimes)
   @chosen_chime = chime
   player.try_out(chime)
-}
-
-// These three change the maze under the hand, so it first lets go of whatever it holds.
-pub fn undo() {
-  cancel_and_stay()
-  studio.undo_change()
-}
-
-pub fn redo() {
-  cancel_and_stay()
-  studio.redo_change()
-}
-
-pub fn open(song: Song) {
-  cancel_and_stay()
-  studio.open_song(song)
 }
 
 pub fn press(pointer: Int, place: Point, at: Point) {
@@ -97,7 +70,7 @@ pub fn release() {
 }
 
 fn make(change: Edit) {
-  @report = news_of(change, :done)
+  @report = Report { change, before: studio.song, outcome: studio.outcome(change) }
   studio.apply(change)
   if change is :hang(_, chime) and not player.is_playing { player.try_out(chime) }
 }

@@ -31,7 +31,7 @@ pub view HelpDialog(on.close) {
             "With the focus on the maze, the arrows move my hand, T turns it and F flips it to the wall's other side. Enter clicks. M picks up a wall or a chime, and Escape puts it back."
           </p>
         </div>
-        <shortcuts.Sheet commands={keys.commands}/>
+        <shortcuts.Sheet commands={keys.bindings}/>
       </div>
       <ScoreHelp/>
     </div>

@@ -1,13 +1,14 @@
 // The keyboard: shortcuts that work anywhere, and the keys that move the hand round the maze.
 import widgets/shortcuts { Command, Listener }
 import ./chime { Chime, Pitch }
+import ./commands
 import ./editor
 import ./hand { Tool }
 import ./player
 
 pub type Shortcut = play | one_beat | tool(Tool) | shift_note(steps: Int) | undo | redo
 
-pub live commands: List<Command<Shortcut>> = [
+pub live bindings: List<Command<Shortcut>> = [
   Command { id: :play, label: "Play or pause", keys: "p" },
   Command { id: :one_beat, label: "Play one beat", keys: "b" },
   Command { id: :tool(:walls), label: "Walls", keys: "w" },
@@ -23,7 +24,7 @@ var listener = Listener()
 
 pub fn press_on_page(event: KeyEvent) {
   if event.key == "Escape" { editor.cancel_and_stay() }
-  shortcut = @listener.press(event, @commands) else return
+  shortcut = @listener.press(event, @bindings) else return
   match shortcut {
     :play => if not event.repeat { player.play_or_pause() }
     :one_beat => player.play_one_beat()
@@ -31,8 +32,8 @@ pub fn press_on_page(event: KeyEvent) {
     :shift_note(steps) => if Pitch.of(editor.chosen_chime.pitch + steps) is some(pitch) {
       editor.choose_chime(Chime { ..editor.chosen_chime, pitch })
     }
-    :undo => editor.undo()
-    :redo => editor.redo()
+    :undo => commands.undo()
+    :redo => commands.redo()
   }
 }
 
