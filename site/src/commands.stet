@@ -1,7 +1,7 @@
 // These change the maze under the hand, so it first lets go of whatever it holds.
 import ./editor
 import ./song { Song }
-import ./studio
+import ./studio { Source }
 
 pub fn undo() {
   editor.cancel_and_stay()
@@ -13,7 +13,7 @@ pub fn redo() {
   studio.redo_change()
 }
 
-pub fn open(song: Song) {
+pub fn open(song: Song, source: Source) {
   editor.cancel_and_stay()
-  studio.open_song(song)
+  studio.open_song(song, source)
 }

@@ -46,7 +46,7 @@ pub view SongControls() {
     <menus.Menu>
       view label() { "Mazes"<Icon name={icons.chevron_down}/> }
       for preset in Preset.all {
-        <menus.MenuItem on.click={commands.open(preset.song())}>{preset.title}</menus.MenuItem>
+        <menus.MenuItem on.click={commands.open(preset.song(), :menu)}>{preset.title}</menus.MenuItem>
       }
       if not saving.earlier_songs.is_empty() { <EarlierMazes/> }
     </menus.Menu>
@@ -71,7 +71,7 @@ view EarlierMazes() {
   <menus.Submenu>
     view label() { "Your earlier mazes" }
     for i, song in saving.earlier_songs key i {
-      <menus.MenuItem on.click={commands.open(song)}>{summary(song)}</menus.MenuItem>
+      <menus.MenuItem on.click={commands.open(song, :menu)}>{summary(song)}</menus.MenuItem>
     }
   </menus.Submenu>
 }

@@ -3,7 +3,7 @@ import browser
 import router
 import widgets/dialog
 import widgets/toasts
-import ./editor
+import ./commands
 import ./song_code { decode, encode }
 import ./studio
 
@@ -12,17 +12,12 @@ task open_link {
 
   code = router.fragment()
   if decode(code) is some(song) {
-    editor.cancel_and_stay()
-    studio.borrow_song(song)
+    commands.open(song, :link)
     toasts.show("This is a shared maze. It replaces your own only if you change it.")
     return
   }
 
-  if studio.is_borrowed {
-    editor.cancel_and_stay()
-    studio.give_back_song()
-  }
-
+  if studio.is_borrowed { commands.open(studio.own_song(), :own) }
   if not code.is_empty() {
     toasts.show("That link doesn't hold a whole maze.", kind: :error)
   }

@@ -5,17 +5,14 @@ import ./song { Song }
 pub const shelf_size = 30
 
 // Where the visitors have walked to doesn't count, since just listening changes that.
-fn is_same_work(a: Song, b: Song) -> Bool {
+pub fn is_same_work(a: Song, b: Song) -> Bool {
   a.piece.maze == b.piece.maze
     and (a.mode, a.tempo, a.piece.visitors.size) == (b.mode, b.tempo, b.piece.visitors.size)
 }
 
-// Whether it would lose work to save `song` over `saved`. `edited` is the song that was changed to
-// make it, if there was one.
-pub fn would_lose(saved: Song, song: Song, edited: Song?) -> Bool {
-  if is_same_work(saved, song) { return false }
-  if edited is some(before) and is_same_work(saved, before) { return false }
-  not Preset.all.any(preset => is_same_work(saved, preset.song()))
+// Whether it would lose work to save `song` over `saved`. A preset can always be had again.
+pub fn would_lose(saved: Song, song: Song) -> Bool {
+  not is_same_work(saved, song) and not Preset.all.any(preset => is_same_work(saved, preset.song()))
 }
 
 // The newest comes first. A song drops off only when it's the oldest on a full shelf, or when it's

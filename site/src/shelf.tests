@@ -10,7 +10,7 @@ fn bull_after(change: Edit) -> Song {
 test "any change to a preset is work to keep, but listening to it isn't" {
   var heard = Preset.bull.song()
   heard.piece.step()
-  expect not would_lose(heard, Song {}, none)
+  expect not would_lose(heard, Song {})
 
   start = level(2, 1).front()
   changed = each(
@@ -21,8 +21,8 @@ test "any change to a preset is work to keep, but listening to it isn't" {
     bull_after(:invite(start)),
   )
 
-  expect would_lose(changed, Song {}, none) and would_lose(changed, Song {}, heard)
-  expect not would_lose(changed, Song {}, changed) and not would_lose(changed, changed, none)
+  expect would_lose(changed, Song {}) and not is_same_work(changed, heard)
+  expect is_same_work(changed, changed) and not would_lose(changed, changed)
 }
 
 test "the shelf has the last thirty songs, once each" {

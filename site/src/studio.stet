@@ -12,8 +12,22 @@ import ./song { Song, Tempo }
 
 pub var song = own_song()
 
-// Someone else's song isn't saved until it's changed, so listening to it doesn't cost you your own.
-pub var is_borrowed = false
+// Where a song was opened from.
+pub type Source =
+  // A preset or an earlier maze. It's saved at once.
+  | menu
+  // Someone else's song. It isn't saved, so listening to it doesn't cost you your own.
+  | link
+  // The song that's saved already.
+  | own
+
+// Each step of the history is an edit of one song, or puts another in its place.
+type Step = edited | opened(Source)
+
+// The step that led to this song.
+var last_step = Step.opened(:own)
+
+pub live is_borrowed = @last_step == :opened(:link)
 
 pub live maze = @song.piece.maze
 pub live visitors = @song.piece.visitors
@@ -31,11 +45,7 @@ pub var keeps_playing = true
 // How many beats have been played since the page opened.
 pub var beat: Size = 0
 
-// How many songs were opened on the way to this one. A step of the history that keeps the count is
-// a change to one song, and any other puts one song in another's place.
-var openings = 0
-
-data Snapshot { song: Song, beat: Size, is_borrowed: Bool, openings: Int }
+data Snapshot { song: Song, beat: Size, last_step: Step }
 
 var history = History<Snapshot>.new(max_steps: 200)
 
@@ -54,92 +64,85 @@ pub fn set_keeps_playing(is_on: Bool) { @keeps_playing = is_on }
 
 pub fn outcome(change: Edit) -> Outcome { outcome_of(@song.piece, change, @keeps_playing) }
 
-pub fn apply(change: Edit) { replace_song(Song { ..@song, piece: outcome(change).piece }) }
+pub fn apply(change: Edit) { edit_song(Song { ..@song, piece: outcome(change).piece }) }
 
 pub fn write(start: Side, melody: Melody) {
   var changed = copy @song
   changed.piece.write(start, melody)
-  replace_song(changed)
+  edit_song(changed)
 }
 
 pub fn open_score(circuit: Circuit) { @scored = circuit }
 pub fn close_score() { @scored = none }
 
-pub fn set_mode(chosen: Mode) { replace_song(Song { ..@song, mode: chosen }) }
+pub fn set_mode(chosen: Mode) { edit_song(Song { ..@song, mode: chosen }) }
 
 pub fn set_tempo(tempo: Tempo) {
-  if not @is_changing_tempo { record_change() }
-  adopt(Song { ..@song, tempo }, @song)
+  if not @is_changing_tempo { record_as_own() }
+  show_edit(Song { ..@song, tempo })
   @is_changing_tempo = true
 }
 
-fn replace_song(changed: Song) {
+fn edit_song(changed: Song) {
   if changed == @song { return }
-  record_change()
-  adopt(changed, @song)
+  record_as_own()
+  show_edit(changed)
 }
 
-pub fn open_song(other: Song) {
-  if other == @song { return }
-  record_change()
-  leave_song()
-  adopt(other, none)
+fn show_edit(changed: Song) {
+  saving.save_edit(@song, changed)
+  show(changed, :edited)
 }
 
-pub fn borrow_song(shared: Song) {
-  @history.record(snapshot())
-  leave_song()
-  show(shared, true)
-}
+pub fn open_song(other: Song, source: Source) {
+  if source == :menu {
+    if other == @song { return }
+    record_as_own()
+    saving.save_opening(other)
+  } else {
+    @history.record(snapshot())
+  }
 
-pub fn give_back_song() {
-  @history.record(snapshot())
-  leave_song()
-  show(own_song(), false)
-}
-
-fn leave_song() {
   close_score()
-  @openings += 1
+  show(other, :opened(source))
 }
 
-fn own_song() -> Song { saving.saved_song() else Preset.thread.song() }
+pub fn own_song() -> Song { saving.saved_song() else Preset.thread.song() }
 
 pub fn undo_change() {
-  var restored = snapshot()
-  if @history.undo(edit restored) { return_to(restored) }
+  var earlier = snapshot()
+  if @history.undo(edit earlier) { return_to(earlier, @last_step) }
 }
 
 pub fn redo_change() {
-  var restored = snapshot()
-  if @history.redo(edit restored) { return_to(restored) }
+  var later = snapshot()
+  if @history.redo(edit later) { return_to(later, later.last_step) }
 }
 
-fn snapshot() -> Snapshot {
-  Snapshot { song: @song, beat: @beat, is_borrowed: @is_borrowed, openings: @openings }
+fn snapshot() -> Snapshot { Snapshot { song: @song, beat: @beat, last_step: @last_step } }
+
+// A step that saves makes a borrowed song your own, and it stays yours if that's undone.
+fn record_as_own() {
+  if @is_borrowed { @last_step = :opened(:own) }
+  @history.record(snapshot())
 }
 
-// A change makes a borrowed song your own, and it stays yours if that's undone.
-fn record_change() {
-  @history.record(Snapshot { ..snapshot(), is_borrowed: false })
+// Going across a step, either way, counts as a step of the same kind.
+fn return_to(take restored: Snapshot, across: Step) {
+  // The visitors go to where they'd have walked to by now, so that Undo doesn't rewind the music.
+  restored.song.piece.skip_ahead(@beat - restored.beat)
+  if across == :edited {
+    saving.save_edit(@song, restored.song)
+  } else if restored.last_step != :opened(:link) {
+    saving.save_opening(restored.song)
+  }
+
+  show(restored.song, restored.last_step)
 }
 
-// The visitors go to where they'd have walked to by now, so that Undo doesn't rewind the music.
-fn return_to(take earlier: Snapshot) {
-  earlier.song.piece.skip_ahead(@beat - earlier.beat)
-  edited = if earlier.openings == @openings { some(@song) } else { none }
-  @openings = earlier.openings
-  if earlier.is_borrowed { show(earlier.song, true) } else { adopt(earlier.song, edited) }
-}
-
-fn adopt(changed: Song, edited: Song?) {
-  saving.save(changed, edited)
-  show(changed, false)
-}
-
-fn show(shown: Song, is_shared: Bool) {
+fn show(shown: Song, reached_by: Step) {
   if @scored is some(circuit) { @scored = circuit_with(shown.piece.maze, circuit.panels[0]) }
   @song = shown
-  @is_borrowed = is_shared
+  @last_step = reached_by
   @is_changing_tempo = false
 }
