@@ -10,7 +10,6 @@ import ./score { Score }
 import ./scribe
 import ./speaker { Speaker, WebAudio }
 import ./speech
-import ./studio
 import ./toolbox { Toolbox }
 import ./tunes { Tunes }
 
@@ -18,14 +17,14 @@ with Speaker = WebAudio {}
 
 view Page() {
   <div class="page dark" on.keydown={keys.press_on_page(event)}>
-    <header class.scoring={studio.scored is not none}>
+    <header class.scoring={scribe.scored is not none}>
       <h1>"The Minotaur's Musical Maze"</h1>
       <div class="controls">
         <Transport/>
         <SongControls/>
       </div>
     </header>
-    <main class.scoring={studio.scored is not none}>
+    <main class.scoring={scribe.scored is not none}>
       <div class="stage">
         <div class="board"><Board/></div>
         <div class="host">
@@ -39,7 +38,7 @@ view Page() {
           </p>
         </div>
       </div>
-      if studio.scored is some(circuit) { <Score key={scribe.openings} circuit={circuit}/> }
+      if scribe.scored is some(circuit) { <Score key={scribe.scores_opened} circuit={circuit}/> }
       <aside>
         <Toolbox/>
         <Tunes/>

@@ -21,7 +21,7 @@ pub view Score(circuit: Circuit) {
       <button
         class="icon ghost small"
         aria-label="Close the score"
-        on.click={scribe.close(event.click_count == 0)}
+        on.click={scribe.close_by_button(event.click_count == 0)}
       >
         <Icon name={icons.x}/>
       </button>

@@ -1,15 +1,20 @@
-// Connects the open score to the song.
+// Keeps the open score, and writes its changes to the song. The studio tells it of each new song at
+// once, so that a score is never drawn for walls that have gone.
 import ./chime { Chime, Pitch }
-import ./circuits { Circuit }
+import ./circuits { Circuit, circuit_with }
 import ./editor
 import ./grid { Side }
 import ./line { line_of, written }
+import ./maze { Maze }
 import ./melody { Melody, Variation, melody_from, toggled, varied }
 import ./player
 import ./studio
 import ./words { line_refusal, range_refusal }
 
-pub live melody: Melody = match studio.scored {
+// The tune whose score is open.
+pub var scored: Circuit? = none
+
+pub live melody: Melody = match @scored {
   some(circuit) => melody_from(studio.maze, circuit.panels[0])
   none => []
 }
@@ -17,13 +22,13 @@ pub live melody: Melody = match studio.scored {
 // The column that's under the pointer, or has the focus. Like every beat here, it counts from 0.
 pub var pointed: Int? = none
 
-pub live lit_panel: Side? = match (studio.scored, @pointed) {
+pub live lit_panel: Side? = match (@scored, @pointed) {
   (some(circuit), some(beat)) => circuit.panels.get(beat)
   else => none
 }
 
 // Counts the scores that have been opened, so that the page can start each one afresh.
-pub var openings = 0
+pub var scores_opened = 0
 
 // What has been typed, and not yet written. Without it, the line follows the tune.
 var draft: Text? = none
@@ -40,9 +45,9 @@ task drop_refusal {
 }
 
 pub fn open(circuit: Circuit) {
-  if studio.scored != circuit {
-    studio.open_score(circuit)
-    @openings += 1
+  if @scored != circuit {
+    @scored = circuit
+    @scores_opened += 1
     @pointed = none
     set_draft(none)
   }
@@ -51,11 +56,18 @@ pub fn open(circuit: Circuit) {
   Window.scroll_into_view("score-top")
 }
 
+pub fn close() { @scored = none }
+
 // The focus lights a tune up, so it only goes back to the list for someone who's using keys.
-pub fn close(is_by_key: Bool) {
-  circuit = studio.scored else return
-  studio.close_score()
+pub fn close_by_button(is_by_key: Bool) {
+  circuit = @scored else return
+  close()
   if is_by_key { Window.focus("open-score-{circuit.panels[0].number()}") }
+}
+
+// The score goes with the panel that was beat 1, and closes if its wall is gone.
+pub fn follow_walls(maze: Maze) {
+  if @scored is some(circuit) { @scored = circuit_with(maze, circuit.panels[0]) }
 }
 
 pub fn point_at(beat: Int?) { @pointed = beat }
@@ -101,7 +113,7 @@ pub fn vary(variation: Variation) {
 }
 
 fn rewrite(changed: Melody) {
-  circuit = studio.scored else panic("no score is open")
+  circuit = @scored else panic("no score is open")
   @refusal = ""
   studio.write(circuit.panels[0], changed)
 }

@@ -1,13 +1,14 @@
 // The song that's being worked on, and its history.
 import extra/undo { History }
 import ./chime { Mode }
-import ./circuits { Circuit, circuit_with, trace_circuits }
+import ./circuits { trace_circuits }
 import ./grid { Side }
 import ./melody { Melody }
 import ./newcomers { Outcome, outcome_of }
 import ./piece { Edit }
 import ./presets { Preset }
 import ./saving
+import ./scribe
 import ./song { Song, Tempo }
 
 pub var song = own_song()
@@ -35,9 +36,6 @@ pub live mode = @song.mode
 
 // The longest comes first.
 pub live circuits = trace_circuits(@maze).sorted_by(circuit => -circuit.beats())
-
-// The tune whose score is open. When walls change, it's whichever has the panel that was beat 1.
-pub var scored: Circuit? = none
 
 // Whether a change of walls brings newcomers. It's no part of a song, so it isn't saved or undone.
 pub var keeps_playing = true
@@ -72,9 +70,6 @@ pub fn write(start: Side, melody: Melody) {
   edit_song(changed)
 }
 
-pub fn open_score(circuit: Circuit) { @scored = circuit }
-pub fn close_score() { @scored = none }
-
 pub fn set_mode(chosen: Mode) { edit_song(Song { ..@song, mode: chosen }) }
 
 pub fn set_tempo(tempo: Tempo) {
@@ -103,7 +98,7 @@ pub fn open_song(other: Song, source: Source) {
     @history.record(snapshot())
   }
 
-  close_score()
+  scribe.close()
   show(other, :opened(source))
 }
 
@@ -141,7 +136,7 @@ fn return_to(take restored: Snapshot, across: Step) {
 }
 
 fn show(shown: Song, reached_by: Step) {
-  if @scored is some(circuit) { @scored = circuit_with(shown.piece.maze, circuit.panels[0]) }
+  scribe.follow_walls(shown.piece.maze)
   @song = shown
   @last_step = reached_by
   @is_changing_tempo = false

@@ -53,7 +53,7 @@ view Tune(circuit: Circuit) {
       id="open-score-{circuit.panels[0].number()}"
       class="icon ghost small opener"
       aria-label="Open the score of the tune of {@beats} beats"
-      aria-expanded={studio.scored == circuit}
+      aria-expanded={scribe.scored == circuit}
       data-tip="Open its score"
       on.click={scribe.open(circuit)}
     >
