@@ -5,24 +5,18 @@ import ./grid { Side }
 import ./shapes { side_point }
 import ./speaker { Note, Speaker }
 import ./studio
+import ./timing { BeatQueue }
 
 pub var is_playing = false
 
 // How far the visitors are past the middle of their panels, from -0.5 to 0.5 of a beat.
 pub var progress = 0.0
 
-var ring_time = Clock.monotonic()
+// When the visitors pass the middle of their panels. As the music starts, they're there already.
+var middle_time = Clock.monotonic()
 var beat_length = 1s
 
-// When the last beat that was sent to the speaker rings. Even in a pause, that may be still to
-// come.
-var last_ring = Clock.monotonic()
-
-// A beat rings at least this long after the one before it, so that the ear can tell their order.
-const beat_gap = 100ms
-
-// When a beat was last played by hand.
-var last_press = Clock.monotonic()
+var beat_queue = BeatQueue(Clock.monotonic())
 
 // The ring that spreads from a chime when it's struck.
 pub data Ripple { beat: Int, side: Side, delay: Duration }
@@ -35,7 +29,7 @@ const ripple_beats = 6
 pub fn play_or_pause() {
   Speaker.switch_on()
   @is_playing = not @is_playing
-  @ring_time = Clock.monotonic()
+  @middle_time = Clock.monotonic()
   @beat_length = 1m / studio.song.tempo
   @progress = 0.0
 }
@@ -43,12 +37,7 @@ pub fn play_or_pause() {
 pub fn play_one_beat() {
   if @is_playing { play_or_pause() }
   Speaker.switch_on()
-
-  // Presses that come faster than the gap keep their own pace, or a held key would pile up notes.
-  now = Clock.monotonic()
-  gap = min(max(now - @last_press, 10ms), beat_gap)
-  @last_press = now
-  begin_beat(max(now, @last_ring + gap))
+  begin_beat(@beat_queue.add_pressed(Clock.monotonic()))
 }
 
 // Rings a chime by hand.
@@ -58,7 +47,6 @@ pub fn try_out(chime: Chime) {
 }
 
 fn begin_beat(ring: MonotonicTime) {
-  @last_ring = ring
   delay = max(ring - Clock.monotonic(), 0s)
   studio.step()
   beat = studio.beat
@@ -83,14 +71,13 @@ task keep_time {
   run while @is_playing
 
   loop {
-    beat_start = @ring_time + @beat_length / 2
+    beat_start = @middle_time + @beat_length / 2
     await sleep(max(beat_start - Clock.monotonic(), 0s))
 
     // After a stall the music carries on from where it was, and doesn't rush to catch up.
-    earliest = max(Clock.monotonic(), @last_ring + beat_gap)
     @beat_length = 1m / studio.song.tempo
-    @ring_time = max(beat_start + @beat_length / 2, earliest)
-    begin_beat(@ring_time)
+    @middle_time = @beat_queue.add_timed(max(beat_start + @beat_length / 2, Clock.monotonic()))
+    begin_beat(@middle_time)
   }
 }
 
@@ -99,7 +86,7 @@ task walk {
 
   loop {
     _ = await Window.next_frame()
-    since_ring = Clock.monotonic() - @ring_time
-    @progress = (F64(since_ring.ms()) / F64(@beat_length.ms())).clamp(-0.5, 0.5)
+    since_middle = Clock.monotonic() - @middle_time
+    @progress = (F64(since_middle.ms()) / F64(@beat_length.ms())).clamp(-0.5, 0.5)
   }
 }

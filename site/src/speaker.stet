@@ -2,6 +2,7 @@
 import browser
 import random
 import ./chime { Material }
+import ./timing { AudioClock }
 import ./voices { Partial, Voice, voice_of }
 
 // `pan` runs from -1 on the left to 1 on the right.
@@ -24,12 +25,7 @@ data Output { context: AudioContext, hall: GainNode }
 
 var output: Output? = none
 
-// The moment, by the page's clock, when the audio's clock was at zero.
-var audio_origin = Clock.monotonic()
-
-// When the note that comes last is due by the page's clock, and when it starts by the audio's.
-var last_due = Clock.monotonic()
-var last_start = 0.0
+var clock = AudioClock(Clock.monotonic())
 
 // A note that's still sounding. `end` is by the audio's clock, as are all the F64 times here.
 data Ringing { waves: List<OscillatorNode>, damper: GainNode, end: F64 }
@@ -60,7 +56,9 @@ fn sound(note: Note, delay: Duration) {
   // The audio's clock stands still in an interruption, so its notes would all sound as it ended.
   if context.state != :running and Clock.monotonic() > @waking_until { return }
 
-  start = audio_time(context, delay)
+  now = Clock.monotonic()
+  @clock.line_up(now, context.current_time)
+  start = @clock.add(now + delay, context.current_time)
   @ringing.retain(other => other.end > start)
   if @ringing.size == most_ringing { damp(@ringing.remove(0), start) }
 
@@ -85,24 +83,6 @@ fn damp(note: Ringing, time: F64) {
   note.damper.gain.linear_ramp_to_value_at_time(0, end)
   for wave in note.waves { wave.stop(end) }
 }
-
-// The audio's clock moves in jumps, which would make the rhythm uneven. So notes are timed by the
-// page's clock, and the two are only lined up again once they've drifted apart.
-fn audio_time(context: AudioContext, delay: Duration) -> F64 {
-  now = Clock.monotonic()
-  origin = now - Duration.from_ms((context.current_time * 1000.0).to_int() else panic("no time"))
-  if (origin - @audio_origin).ms().abs() > 30 { @audio_origin = origin }
-  due = now + delay
-  start = max(seconds(due - @audio_origin), context.current_time + 0.01)
-  if due < @last_due { return start }
-
-  // Lining the clocks up mustn't put a note ahead of one that was due before it.
-  @last_start = max(start, @last_start + seconds(min(due - @last_due, 100ms)))
-  @last_due = due
-  @last_start
-}
-
-fn seconds(time: Duration) -> F64 { F64(time.ms()) / 1000.0 }
 
 action wake(context: AudioContext) {
   overlap if running
