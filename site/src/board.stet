@@ -9,10 +9,9 @@ import ./maze { Maze }
 import ./pointer
 import ./preview
 import ./scribe
-import ./shapes {
-  circuit_path, hue, lightness, margin, post_point, side_point, side_pose, wall_path,
-}
+import ./shapes { circuit_path, margin, post_point, side_point, side_pose, wall_path }
 import ./studio
+import ./tint { TintedGroup }
 import ./tunes
 
 pub view Board() {
@@ -58,23 +57,22 @@ view Floor() {
 }
 
 view Thread(circuit: Circuit) {
-  live is_silent = not studio.visitors.any(visitor => circuit.panels.has(visitor))
+  live is_silent = not circuit.has_any(studio.visitors)
   live is_going = preview.forecast.lost.has(circuit)
   live is_aside = not preview.forecast.lost.is_empty()
     or (tunes.pointed is some(other) and other != circuit and studio.circuits.has(other))
   live path = circuit_path(circuit)
 
-  <g
-    class="thread tinted"
+  <TintedGroup
+    beats={circuit.beats()}
+    class="thread"
     class.silent={@is_silent}
     class.going={@is_going}
     class.aside={@is_aside}
-    style.--lightness={lightness(circuit.beats())}
-    style.--hue={hue(circuit.beats())}
   >
     <path class="glow" d={@path}/>
     <path class="line" d={@path}/>
-  </g>
+  </TintedGroup>
 }
 
 view Walls(maze: Maze) {
@@ -94,7 +92,7 @@ view Walls(maze: Maze) {
 view LitPanel() {
   pose = side_pose(scribe.lit_panel else return)
 
-  <g class="lit" transform="translate({pose.at.coordinates()}) rotate({pose.degrees})">
+  <g class="lit" transform={pose.transform()}>
     <rect x="-50" y="-25" width="100" height="50" rx="10"/>
     <path d="M-48 21 H48"/>
   </g>

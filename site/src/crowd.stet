@@ -2,8 +2,9 @@
 import ./figures { VisitorFigure }
 import ./grid { Side }
 import ./player
-import ./shapes { Pose, hue, lightness, pose_between, side_point, side_pose }
+import ./shapes { Pose, pose_between, side_point, side_pose }
 import ./studio
+import ./tint { TintedGroup }
 
 pub view Crowd() {
   for i, side in studio.visitors key i {
@@ -21,16 +22,15 @@ view Visitor(side: Side, ahead: Int) {
   live panels = studio.circuits.first_where(circuit => circuit.panels.has(side))?.panels else []
   live pose = pose_on(@panels, side, player.progress)
 
-  <g
-    class="visitor tinted"
-    style.--lightness={lightness(@panels.size)}
-    style.--hue={hue(@panels.size)}
+  <TintedGroup
+    beats={@panels.size}
+    class="visitor"
     transform="translate({@pose.at.x.to_fixed(1)} {@pose.at.y.to_fixed(1)})"
   >
     <g transform="rotate({@pose.degrees.to_fixed(0)}) translate({-12 * min(ahead, 3)})">
       <VisitorFigure/>
     </g>
-  </g>
+  </TintedGroup>
 }
 
 // On a bare floor a visitor has no circuit, and stands still.

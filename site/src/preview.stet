@@ -5,8 +5,9 @@ import ./forecast { Forecast }
 import ./grid { Side }
 import ./label { label_area }
 import ./piece { edited, preview }
-import ./shapes { circuit_path, hue, lightness, side_pose, wall_path }
+import ./shapes { circuit_path, side_pose, wall_path }
 import ./studio
+import ./tint { TintedGroup }
 
 // The maze as it would be.
 pub live maze = if editor.intent is some(change) {
@@ -29,14 +30,10 @@ live newcomers: List<Side> = match editor.intent {
 pub view ComingWalls() {
   for circuit in @forecast.gained key circuit.panels[0].number() {
     path = circuit_path(circuit)
-    <g
-      class="coming-thread tinted"
-      style.--lightness={lightness(circuit.beats())}
-      style.--hue={hue(circuit.beats())}
-    >
+    <TintedGroup beats={circuit.beats()} class="coming-thread">
       <path class="glow" d={path}/>
       <path class="line" d={path}/>
-    </g>
+    </TintedGroup>
   }
   for gap in @maze.walls.keys() key gap.front().number() {
     if studio.maze.walls.has(gap) { continue }
@@ -46,8 +43,7 @@ pub view ComingWalls() {
 
 pub view Newcomers() {
   for side in @newcomers key side.number() {
-    pose = side_pose(side)
-    <g class="coming-visitor" transform="translate({pose.at.coordinates()}) rotate({pose.degrees})">
+    <g class="coming-visitor" transform={side_pose(side).transform()}>
       <VisitorFigure/>
     </g>
   }
@@ -62,9 +58,7 @@ pub view Target() {
 
   if not is_on_panel and not editor.is_steering { return }
 
-  pose = side_pose(side)
-
-  <g transform="translate({pose.at.coordinates()}) rotate({pose.degrees})">
+  <g transform={side_pose(side).transform()}>
     <circle class="target" r="25"/>
     if editor.intent is some(:invite(_)) { <g class="coming-visitor"><VisitorFigure/></g> }
   </g>

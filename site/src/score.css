@@ -1,4 +1,4 @@
-#score { display: flex; flex-direction: column; gap: 0.5rem; min-width: 0; outline: none; container-type: inline-size }
+.score { display: flex; flex-direction: column; gap: 0.5rem; min-width: 0; outline: none; container-type: inline-size }
 header { display: flex; flex-wrap: wrap; align-items: center; justify-content: space-between; gap: 0.4rem; scroll-margin-top: 0.75rem }
 h2::before { content: ""; display: inline-block; width: 0.8rem; height: 0.8rem; margin-right: 0.5rem; border-radius: 50%; background: var(--tune) }
 

@@ -3,15 +3,14 @@ import icons { Icon }
 import ./circuits { Circuit }
 import ./melody { Variation }
 import ./scribe
-import ./shapes { hue, lightness }
 import ./staff { Staff }
+import ./tint { TintedSection }
 
 pub view Score(circuit: Circuit) {
-  <section
+  <TintedSection
+    beats={circuit.beats()}
     id="score"
-    class="tinted"
-    style.--lightness={lightness(circuit.beats())}
-    style.--hue={hue(circuit.beats())}
+    class="score"
     tabindex="-1"
     aria-label="Score"
   >
@@ -34,7 +33,7 @@ pub view Score(circuit: Circuit) {
       <p id="refusal" role="alert">{scribe.refusal}</p>
     </div>
     <Staff circuit={circuit}/>
-  </section>
+  </TintedSection>
 }
 
 view Variations() {

@@ -75,6 +75,9 @@ pub fn side_pose(side: Side) -> Pose {
   Pose { at: side_point(side), degrees: bearing(side.heading()) }
 }
 
+// An SVG transform that takes a figure at the origin, facing east, to this pose.
+pub fn Pose.transform(self) -> Text { "translate({@at.coordinates()}) rotate({@degrees})" }
+
 fn Pose.forward(self, distance: F64) -> Pose {
   Pose { ..self, at: @at + direction(@degrees) * distance }
 }

@@ -10,7 +10,7 @@ ul { margin: 0; padding: 0; overflow-y: auto; list-style: none; outline: none }
 .length b { font-size: 1.05rem }
 .silent .length { border: 1.5px dotted var(--tune); background: none; color: var(--tune) }
 
-.small-score { flex: 1; min-width: 0; max-height: 3rem; margin-inline: 0.35rem; border-radius: 4px; background: #0005 }
+.thumbnail { flex: 1; min-width: 0; max-height: 3rem; margin-inline: 0.35rem; border-radius: 4px; background: #0005 }
 .playhead { fill: var(--tune); opacity: 0.55 }
 .note { fill: #fff3d6 }
 .silent .note { opacity: 0.5 }

@@ -4,15 +4,14 @@ import ./chime { highest_pitch }
 import ./circuits { Circuit, repeat_length }
 import ./preview
 import ./scribe
-import ./shapes { hue, lightness }
 import ./studio
+import ./tint { TintedItem }
 
 // The circuit whose row is under the pointer, or has the focus. The maze lights it up.
 pub var pointed: Circuit? = none
 
 pub view Tunes() {
-  live walked =
-    studio.circuits.filter(circuit => studio.visitors.any(side => circuit.panels.has(side)))
+  live walked = studio.circuits.filter(circuit => circuit.has_any(studio.visitors))
 
   <section class="tunes" aria-label="Tunes">
     <header>
@@ -38,17 +37,16 @@ view Tune(circuit: Circuit) {
   live walkers = studio.visitors.filter(side => circuit.panels.has(side))
   live beats = circuit.beats()
 
-  <li
-    class="tune tinted"
-    style.--lightness={lightness(@beats)}
+  <TintedItem
+    beats={@beats}
+    class="tune"
     class.silent={@walkers.is_empty()}
     class.going={preview.forecast.lost.has(circuit)}
-    style.--hue={hue(@beats)}
     on.pointerenter={@pointed = circuit}
     on.focusin={@pointed = circuit}
   >
     <span class="length"><b>{@beats}</b>" beats"</span>
-    <SmallScore circuit={circuit}/>
+    <Thumbnail circuit={circuit}/>
     <button
       id="open-score-{circuit.panels[0].number()}"
       class="icon ghost small opener"
@@ -78,16 +76,16 @@ view Tune(circuit: Circuit) {
     >
       <Icon name={icons.user_plus}/>
     </button>
-  </li>
+  </TintedItem>
 }
 
-const score_width = 144.0
+const thumbnail_width = 144.0
 
 // Time runs to the right, and higher notes are higher up. Each bar is a visitor.
-view SmallScore(circuit: Circuit) {
-  step = score_width / F64(circuit.beats())
+view Thumbnail(circuit: Circuit) {
+  step = thumbnail_width / F64(circuit.beats())
 
-  <svg class="small-score" viewBox="0 0 {score_width} 36" aria-hidden="true">
+  <svg class="thumbnail" viewBox="0 0 {thumbnail_width} 36" aria-hidden="true">
     for i, visitor in studio.visitors key i {
       at = circuit.panels.find(visitor) else continue
       <rect class="playhead" x={(F64(at) * step).to_fixed(1)} width={step} height="36"/>

@@ -18,7 +18,7 @@ test "the list has each tune's length and visitors, and follows a split" {
   expect tab.is_visible("The walk repeats every 1,560 beats")
 }
 
-test "a tune's score shows its notes in order, and where its visitor is" {
+test "a tune's thumbnail shows its notes in order, and where its visitor is" {
   tab = open_tab("/")
   gongs = ".tune:nth-child(2)"
 
