@@ -1,4 +1,4 @@
-// Works out what a change of walls does to the tunes, and puts that in words.
+// Works out what a change of walls does to the tunes.
 import ./circuits { Circuit, is_circuit, owners, trace_circuits }
 import ./grid
 import ./maze { Maze }
@@ -46,55 +46,11 @@ fn can_walk(maze: Maze, circuit: Circuit) -> Bool {
   maze.next(last) == panels[0] and panels.all(panel => maze.has(panel))
 }
 
-type Effect = starts | ends | splits | joins | reshapes
+pub type Effect = starts | ends | splits | joins | reshapes
 
-fn Forecast.effect(self) -> Effect {
+pub fn Forecast.effect(self) -> Effect {
   if @lost.is_empty() { return :starts }
   if @gained.is_empty() { return :ends }
   if @lost.size < @gained.size { return :splits }
   if @lost.size > @gained.size { :joins } else { :reshapes }
-}
-
-// Whether a change is still to come, or has been made.
-pub type Tense = coming | done
-
-pub fn Tense.pick(self, coming: Str, done: Str) -> Text {
-  if self == :coming { coming } else { done }
-}
-
-// The end of a sentence, such as "splits a tune of 14 beats into 12 and 4".
-pub fn Forecast.in_words(self, tense: Tense) -> Text {
-  match @effect() {
-    :starts => "{tense.pick("starts", "started")} {tunes_of(@gained)}"
-    :ends => "{tense.pick("ends", "ended")} {tunes_of(@lost)}"
-    :splits => "{tense.pick("splits", "split")} {tunes_of(@lost)} into {listed(@gained)}"
-    :joins => "{tense.pick("joins", "joined")} {tunes_of(@lost)} into {listed(@gained)}"
-    :reshapes => "{tense.pick("turns", "turned")} {tunes_of(@lost)} into {listed(@gained)}"
-  }
-}
-
-// A label to go beside the pointer, such as "Split 14 → 12 + 4".
-pub fn Forecast.in_short(self) -> Text {
-  (lost, gained) = (lengths(@lost).join(" + "), lengths(@gained).join(" + "))
-  match @effect() {
-    :starts => "New {gained}"
-    :ends => "End {lost}"
-    :splits => "Split {lost} → {gained}"
-    :joins => "Join {lost} → {gained}"
-    :reshapes => "{lost} → {gained}"
-  }
-}
-
-fn lengths(circuits: [Circuit]) -> List<Text> {
-  circuits.sorted_by(circuit => -circuit.beats()).map(circuit => "{circuit.beats()}")
-}
-
-fn listed(circuits: [Circuit]) -> Text {
-  var numbers = lengths(circuits)
-  last = numbers.pop() else return "no"
-  if numbers.is_empty() { last } else { "{numbers.join(", ")} and {last}" }
-}
-
-fn tunes_of(circuits: [Circuit]) -> Text {
-  "{if circuits.size == 1 { "a tune" } else { "tunes" }} of {listed(circuits)} beats"
 }

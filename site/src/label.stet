@@ -2,6 +2,7 @@
 import ./forecast { Forecast }
 import ./grid { Gap, Side }
 import ./shapes { Point, gap_point, margin, picture_height, picture_width, post_point }
+import ./words { effect_in_short }
 
 pub data Area { left: F64, top: F64, width: F64, height: F64 }
 
@@ -29,7 +30,7 @@ pub fn label_area(gap: Gap, forecast: Forecast, newcomers: [Side]) -> Area {
   panels = small_tunes.flat_map(tune => tune.panels)
   surrounds =
     (panels + newcomers.filter(side => not panels.has(side))).map(side => surround(side.gap))
-  width = min(F64(forecast.in_short().char_count()) * 10.5 + 28.0, picture_width)
+  width = min(F64(effect_in_short(forecast).char_count()) * 10.5 + 28.0, picture_width)
   middle = gap_point(gap)
   places(middle, width).min_by(
     place => (surrounds.count(area => area.overlaps(place)), place.middle().distance_to(middle))

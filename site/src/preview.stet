@@ -8,6 +8,7 @@ import ./piece { edited, preview }
 import ./shapes { circuit_path, side_pose, wall_path }
 import ./studio
 import ./tint { TintedGroup }
+import ./words { effect_in_short }
 
 // The maze as it would be.
 pub live maze = if editor.intent is some(change) {
@@ -73,6 +74,6 @@ pub view Verdict() {
 
   <g class="verdict" transform="translate({area.left} {area.top})">
     <rect width={area.width} height={area.height} rx="18"/>
-    <text x={area.width / 2.0} y="25">{@forecast.in_short()}</text>
+    <text x={area.width / 2.0} y="25">{effect_in_short(@forecast)}</text>
   </g>
 }

@@ -1,11 +1,10 @@
 // Chooses what the minotaur is saying now. The words themselves are in words.stet.
 import ./editor
-import ./forecast { Tense }
 import ./newcomers { Outcome }
 import ./piece { Edit }
 import ./song { Song }
 import ./studio
-import ./words { advice, describe, newcomer_news }
+import ./words { Tense, advice, describe, newcomer_news }
 
 pub live text = match (editor.report, editor.intent) {
   (some(report), _) => "Done. {news_of(report.change, report.before, report.outcome, :done)}"

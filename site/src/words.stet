@@ -1,12 +1,20 @@
-// What the minotaur says.
+// All that the minotaur says, and the label of a preview.
 import ./chime { Chime, Mode }
-import ./forecast { Tense }
+import ./circuits { Circuit }
+import ./forecast { Forecast }
 import ./hand { Tool }
 import ./line { LineError }
 import ./melody { RangeError }
 import ./newcomers { Outcome }
 import ./piece { Edit, Piece, edited, max_visitors, preview }
 import ./song { Song }
+
+// Whether a change is still to come, or has been made.
+pub type Tense = coming | done
+
+pub fn Tense.pick(self, coming: Str, done: Str) -> Text {
+  if self == :coming { coming } else { done }
+}
 
 pub table advice(tool: Tool, has_walls: Bool, is_full: Bool) -> Text {
   :walls    | false | _     => "Click between two posts to build a wall, or drag to lay a whole run."
@@ -49,7 +57,7 @@ pub fn describe(change: Edit, piece: Piece, mode: Mode, tense: Tense) -> Text {
 }
 
 fn wall_news(subject: Str, change: Edit, piece: Piece, tense: Tense) -> Text {
-  news = "{subject} {preview(piece.maze, change).in_words(tense)}."
+  news = "{subject} {effect_in_words(preview(piece.maze, change), tense)}."
   after = edited(piece.maze, change)
   displaced = piece.visitors.count(visitor => not after.has(visitor))
   if displaced == 0 { return news }
@@ -66,6 +74,44 @@ fn wall_news(subject: Str, change: Edit, piece: Piece, tense: Tense) -> Text {
     displaced.with_noun("visitor moved", "visitors moved"),
   )
   "{news} {move} to the nearest wall."
+}
+
+// The end of a sentence, such as "splits a tune of 14 beats into 12 and 4".
+pub fn effect_in_words(forecast: Forecast, tense: Tense) -> Text {
+  Forecast { lost, gained } = forecast
+  match forecast.effect() {
+    :starts => "{tense.pick("starts", "started")} {tunes_of(gained)}"
+    :ends => "{tense.pick("ends", "ended")} {tunes_of(lost)}"
+    :splits => "{tense.pick("splits", "split")} {tunes_of(lost)} into {listed(gained)}"
+    :joins => "{tense.pick("joins", "joined")} {tunes_of(lost)} into {listed(gained)}"
+    :reshapes => "{tense.pick("turns", "turned")} {tunes_of(lost)} into {listed(gained)}"
+  }
+}
+
+// A label to go beside the pointer, such as "Split 14 → 12 + 4".
+pub fn effect_in_short(forecast: Forecast) -> Text {
+  (lost, gained) = (lengths(forecast.lost).join(" + "), lengths(forecast.gained).join(" + "))
+  match forecast.effect() {
+    :starts => "New {gained}"
+    :ends => "End {lost}"
+    :splits => "Split {lost} → {gained}"
+    :joins => "Join {lost} → {gained}"
+    :reshapes => "{lost} → {gained}"
+  }
+}
+
+fn lengths(circuits: [Circuit]) -> List<Text> {
+  circuits.sorted_by(circuit => -circuit.beats()).map(circuit => "{circuit.beats()}")
+}
+
+fn listed(circuits: [Circuit]) -> Text {
+  var numbers = lengths(circuits)
+  last = numbers.pop() else return "no"
+  if numbers.is_empty() { last } else { "{numbers.join(", ")} and {last}" }
+}
+
+fn tunes_of(circuits: [Circuit]) -> Text {
+  "{if circuits.size == 1 { "a tune" } else { "tunes" }} of {listed(circuits)} beats"
 }
 
 // What to add about an edit's newcomers, if anything. Each sentence has a space before it.
