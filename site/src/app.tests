@@ -1,5 +1,7 @@
-import test_tabs { css, open_tab }
-import ./page_helpers { click_at, lengths }
+import test_tabs { becomes_true, css, open_tab }
+import ./page_helpers { chime_count, click_at, label, lengths, point, visitor_count, walkers }
+import ./score_helpers { open_score, reads }
+import ./speaker_helpers { Silence, heard }
 import ./window_helpers { tab_of_size }
 
 with test_tabs
@@ -25,6 +27,29 @@ test "any window has room for the whole maze, and for a strip to scroll by" {
       expect maze.width >= 300.0
     }
   }
+}
+
+test "the example in README.md runs as shown" with Speaker = Silence {} {
+  set_time_limit(120s)
+  tab = open_tab("/")
+  tab.set_frame_rate(4)
+  tab.click("Play")
+  expect walkers(tab) == "2 1 1 0 1 1 0"
+  point(tab, 350, 300)
+  expect label(tab) == "Split 48 → 44 + 6"
+  click_at(tab, 350, 300)
+  expect lengths(tab) == "44 24 20 14 12 6 6 6" and visitor_count(tab) == 7
+
+  open_score(tab, 14)
+  expect reads(tab) == ".............."
+  tab.type("Line", "CDE | g.C'")
+  tab.press("enter")
+  expect reads(tab) == "CDEg.C'........" and chime_count(tab) == 44 + 5
+  tab.click("Invite a visitor to the tune of 14 beats")
+  expect visitor_count(tab) == 8
+
+  // No other bronze chime is a top C.
+  expect becomes_true(5s, () => heard(:bronze).has("1047"))
 }
 
 test "nothing breaks under random use" {
