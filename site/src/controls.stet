@@ -46,14 +46,26 @@ pub view SongControls() {
     <menus.Menu>
       view label() { "Mazes"<Icon name={icons.chevron_down}/> }
       for preset in Preset.all {
-        <menus.MenuItem on.click={commands.open(preset.song(), :menu)}>{preset.title}</menus.MenuItem>
+        <menus.MenuItem on.click={commands.open(preset.song(), :menu)}>
+          {preset.title}
+        </menus.MenuItem>
       }
       if not saving.earlier_songs.is_empty() { <EarlierMazes/> }
     </menus.Menu>
-    <IconButton class="pinned" label="Undo" disabled={not studio.can_undo} on.click={commands.undo()}>
+    <IconButton
+      class="pinned"
+      label="Undo"
+      disabled={not studio.can_undo}
+      on.click={commands.undo()}
+    >
       <Icon name={icons.undo_2}/>
     </IconButton>
-    <IconButton class="pinned" label="Redo" disabled={not studio.can_redo} on.click={commands.redo()}>
+    <IconButton
+      class="pinned"
+      label="Redo"
+      disabled={not studio.can_redo}
+      on.click={commands.redo()}
+    >
       <Icon name={icons.redo_2}/>
     </IconButton>
     <IconButton label="Share" on.click={@is_sharing = true}>

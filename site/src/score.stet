@@ -7,13 +7,7 @@ import ./staff { Staff }
 import ./tint { TintedSection }
 
 pub view Score(circuit: Circuit) {
-  <TintedSection
-    beats={circuit.beats()}
-    id="score"
-    class="score"
-    tabindex="-1"
-    aria-label="Score"
-  >
+  <TintedSection beats={circuit.beats()} id="score" class="score" tabindex="-1" aria-label="Score">
     <header id="score-top">
       <h2>"A tune of {circuit.beats()} beats"</h2>
       <Variations/>

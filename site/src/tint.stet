@@ -3,9 +3,7 @@
 import ./shapes { hue, lightness }
 
 pub view TintedGroup(beats: Int, children: view(), ...g) {
-  <g class="tinted" style.--lightness={lightness(beats)} style.--hue={hue(beats)} ...>
-    children()
-  </g>
+  <g class="tinted" style.--lightness={lightness(beats)} style.--hue={hue(beats)} ...>children()</g>
 }
 
 pub view TintedItem(beats: Int, children: view(), ...li) {
